@@ -1,0 +1,109 @@
+// Expands a date range into a book: which months, weeks and days it has, and in what order.
+import ./book { Book, Subject }
+import ./calendar { DateRange, Day, Month, Weekday, month_of, week_of }
+
+pub const months_per_overview = 6
+
+// Where a week that straddles two months goes. It follows the month of its deciding day.
+pub table Straddle | deciding_place: Int | title: Str {
+  where_it_starts  | 0                   | "the month it starts in"
+  most_days        | 3                   | "the month with most of its days"
+  where_it_ends    | 6                   | "the month it ends in"
+}
+
+// Everything that decides the page numbers.
+pub data Outline {
+  range: DateRange,
+  first_weekday: Weekday = :monday,
+  straddle: Straddle = :most_days,
+  has_cover: Bool = true,
+  has_overview: Bool = true,
+  has_days: Bool = false,
+  is_month_spread: Bool = true,
+  is_week_spread: Bool = true,
+  is_day_spread: Bool = false,
+}
+
+pub fn Outline.is_spread(self, subject: Subject) -> Bool {
+  match subject {
+    :month(_) => @is_month_spread
+    :week(_) => @is_week_spread
+    :day(_) => @is_day_spread
+    :cover | :overview(_) | :notes => false
+  }
+}
+
+// At either end of the range, the nearest day that's in the book decides instead.
+fn Outline.deciding_day(self, day: Day) -> Int {
+  (week_of(day, @first_weekday) + @straddle.deciding_place).clamp(@range.first, @range.last)
+}
+
+// Whether each subject takes two pages in the book just when its layout has two.
+pub spec fn Outline.has_right_spreads(self, book: Book) -> Bool {
+  every page in book.pages { (page.part != :whole) == @is_spread(page.subject) }
+}
+
+pub fn Outline.bind(self) -> Book {
+  claim every day in @range.first..=@range.last {
+    result.has(:month(month_of(day))) and result.has(:week(week_of(day, @first_weekday)))
+  }
+
+  claim @has_right_spreads(result)
+  claim result.pages.size % 4 == 0
+
+  var book = @front_pages()
+  for day in @range.first..=@range.last {
+    invariant @has_right_spreads(book)
+    invariant every done in @range.first..day { book.has(:month(month_of(done))) }
+    invariant every other in @range.first..=@range.last {
+      if @deciding_day(other) < day { book.has(:week(week_of(other, @first_weekday))) }
+    }
+
+    book.add(:month(month_of(day)), @is_month_spread)
+    if day == @deciding_day(day) { @add_week(edit book, week_of(day, @first_weekday)) }
+  }
+
+  book.fill_last_sheet()
+  book
+}
+
+fn Outline.front_pages(self) -> Book {
+  claim @has_right_spreads(result)
+
+  var book = Book()
+  if @has_cover { book.add(:cover, is_spread: false) }
+  if @has_overview {
+    for sheet in 0..@range.months().size.ceil_div(months_per_overview) {
+      invariant @has_right_spreads(book)
+
+      book.add(:overview(sheet), is_spread: false)
+    }
+  }
+
+  book
+}
+
+fn Outline.add_week(self, edit book: Book, week: Int) {
+  proved require @has_right_spreads(book)
+  claim @has_right_spreads(book) and book.has(:week(week))
+  claim every subject: Subject {
+    if old book.has(subject) { book.has(subject) }
+  }
+
+  book.add(:week(week), @is_week_spread)
+  for day in week..week + 7 {
+    invariant @has_right_spreads(book) and book.has(:week(week))
+    invariant every subject: Subject {
+      if old book.has(subject) { book.has(subject) }
+    }
+
+    if @has_days and @range.has(day) { book.add(:day(day), @is_day_spread) }
+  }
+}
+
+// A row of a month's calendar, with the page that it points to if the book has that week.
+pub data WeekRow { week: Int, page: Int? }
+
+pub fn week_rows(book: Book, month: Month, first_weekday: Weekday) -> List<WeekRow> {
+  month.weeks(first_weekday).map(week => WeekRow { week, page: book.page_of(:week(week)) })
+}
