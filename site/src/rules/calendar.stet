@@ -33,9 +33,13 @@ pub fn weekday_of(day: Day) -> Weekday {
   Weekday.all[(day + 3).floor_mod(7)]
 }
 
+pub spec fn starts_week(day: Int, first_weekday: Weekday) -> Bool {
+  (day + 3).floor_mod(7) == Int(first_weekday)
+}
+
 // Returns the first day of the week that `day` is in.
 pub fn week_of(day: Day, first_weekday: Weekday) -> Int {
-  claim result <= day < result + 7
+  claim result <= day < result + 7 and starts_week(result, first_weekday)
 
   day - (day + 3 - Int(first_weekday)).floor_mod(7)
 }

@@ -1,6 +1,6 @@
 // Expands a date range into a book: which months, weeks and days it has, and in what order.
 import ./book { Book, Subject }
-import ./calendar { DateRange, Day, Month, Weekday, month_of, week_of }
+import ./calendar { DateRange, Day, Month, Weekday, month_of, starts_week, week_of }
 
 pub const months_per_overview = 6
 
@@ -38,9 +38,13 @@ fn Outline.deciding_day(self, day: Day) -> Int {
   (week_of(day, @first_weekday) + @straddle.deciding_place).clamp(@range.first, @range.last)
 }
 
-// Whether each subject takes two pages in the book just when its layout has two.
-pub spec fn Outline.has_right_spreads(self, book: Book) -> Bool {
-  every page in book.pages { (page.part != :whole) == @is_spread(page.subject) }
+// Whether each subject takes as many pages as its layout has, and each week starts on the right
+// weekday.
+pub spec fn Outline.is_followed_by(self, book: Book) -> Bool {
+  every page in book.pages {
+    (page.part != :whole) == @is_spread(page.subject)
+      and (if page.subject is :week(week) { starts_week(week, @first_weekday) })
+  }
 }
 
 pub fn Outline.bind(self) -> Book {
@@ -48,12 +52,12 @@ pub fn Outline.bind(self) -> Book {
     result.has(:month(month_of(day))) and result.has(:week(week_of(day, @first_weekday)))
   }
 
-  claim @has_right_spreads(result)
+  claim @is_followed_by(result)
   claim result.pages.size % 4 == 0
 
   var book = @front_pages()
   for day in @range.first..=@range.last {
-    invariant @has_right_spreads(book)
+    invariant @is_followed_by(book)
     invariant every done in @range.first..day { book.has(:month(month_of(done))) }
     invariant every other in @range.first..=@range.last {
       if @deciding_day(other) < day { book.has(:week(week_of(other, @first_weekday))) }
@@ -68,13 +72,13 @@ pub fn Outline.bind(self) -> Book {
 }
 
 fn Outline.front_pages(self) -> Book {
-  claim @has_right_spreads(result)
+  claim @is_followed_by(result)
 
   var book = Book()
   if @has_cover { book.add(:cover, is_spread: false) }
   if @has_overview {
     for sheet in 0..@range.months().size.ceil_div(months_per_overview) {
-      invariant @has_right_spreads(book)
+      invariant @is_followed_by(book)
 
       book.add(:overview(sheet), is_spread: false)
     }
@@ -84,15 +88,15 @@ fn Outline.front_pages(self) -> Book {
 }
 
 fn Outline.add_week(self, edit book: Book, week: Int) {
-  proved require @has_right_spreads(book)
-  claim @has_right_spreads(book) and book.has(:week(week))
+  proved require @is_followed_by(book) and starts_week(week, @first_weekday)
+  claim @is_followed_by(book) and book.has(:week(week))
   claim every subject: Subject {
     if old book.has(subject) { book.has(subject) }
   }
 
   book.add(:week(week), @is_week_spread)
   for day in week..week + 7 {
-    invariant @has_right_spreads(book) and book.has(:week(week))
+    invariant @is_followed_by(book) and book.has(:week(week))
     invariant every subject: Subject {
       if old book.has(subject) { book.has(subject) }
     }

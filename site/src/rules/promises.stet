@@ -1,0 +1,99 @@
+// The three rules of SPEC.md, each proved for every outline. Nothing here runs in the page.
+import ./block { Block }
+import ./book { Book, Page }
+import ./calendar { DateRange, Place, PlannerDay, month_of, starts_week, week_of }
+import ./layout { Layout }
+import ./outline { Outline, WeekRow, week_rows }
+
+// How many of a page's blocks have this date, if it's a weekly page.
+spec fn times_printed(day: Int, page: Page, weekly: Layout, range: DateRange) -> Int {
+  :week(week) = page.subject else return 0
+  weekly.blocks.count(block => block.is_on(page.part) and block.date_in(week, range) == day)
+}
+
+// Every date in the range appears exactly once in the weekly pages.
+pub proof fn every_date_appears_once(outline: Outline, weekly: Layout, day: PlannerDay) {
+  require weekly.section == :weekly and weekly.is_spread == outline.is_week_spread
+  require outline.range.first <= day <= outline.range.last
+  claim outline.bind().pages.sum(page => times_printed(day, page, weekly, outline.range)) == 1
+
+  spec book = outline.bind()
+  spec week = week_of(day, outline.first_weekday)
+  spec start = book.page_of(:week(week)) else 0
+  spec on_first =
+    weekly.blocks.count(block => block.kind == :day(day - week) and block.is_on(:whole))
+  spec at = if on_first == 1 { start - 1 } else { start }
+  one_side_each(weekly, weekly.blocks, day - week)
+  prove 0 <= at < book.pages.size
+  prove every i, page in book.pages {
+    times_printed(day, page, weekly, outline.range) == Int(i == at)
+  } by {
+    printed_in_its_week(day, page, weekly, outline)
+  }
+
+  sum_of_one(book.pages, at, page => times_printed(day, page, weekly, outline.range))
+}
+
+// A day's week starts on just one page, and the calendar of the day's month points to that page.
+// A week that straddles two months has a day in each, so this covers them both.
+pub proof fn months_point_to_the_true_page(outline: Outline, day: PlannerDay) {
+  require outline.range.first <= day <= outline.range.last
+
+  spec book = outline.bind()
+  spec week = week_of(day, outline.first_weekday)
+  claim any row in week_rows(book, month_of(day), outline.first_weekday) {
+    row.week == week
+      and row.page is some(number)
+      and 1 <= number <= book.pages.size
+      and every i, page in book.pages {
+        (page.subject == :week(week) and page.part != :second_half) == (i + 1 == number)
+      }
+  }
+
+  spec rows = week_rows(book, month_of(day), outline.first_weekday)
+  spec at = (week - week_of(month_of(day).first_day(), outline.first_weekday)) / 7
+  prove 0 <= at < rows.size and rows[at].week == week and rows[at].page == book.page_of(:week(week))
+}
+
+// A two-page layout starts on an even page, which is a left one, and goes on to the next.
+pub proof fn spreads_start_on_the_left(outline: Outline) {
+  spec pages = outline.bind().pages
+  claim every i, page in pages {
+    if outline.is_spread(page.subject) and page.part != :second_half {
+      (i + 1) % 2 == 0 and pages.get(i + 1) == Page { subject: page.subject, part: :second_half }
+    }
+  }
+}
+
+// A day's block is on one page or the other, and never on both.
+proof fn one_side_each(weekly: Layout, blocks: [Block], place: Place) {
+  require every block in blocks { layout.misfit(block, :weekly, weekly.is_spread) is none }
+
+  spec on_first = blocks.count(block => block.kind == :day(place) and block.is_on(:whole))
+  spec on_second = blocks.count(block => block.kind == :day(place) and block.is_on(:second_half))
+  claim on_first + on_second == blocks.count(block => block.kind == :day(place))
+  claim weekly.is_spread or on_second == 0
+
+  if blocks.size > 0 { one_side_each(weekly, blocks[..blocks.size - 1], place) }
+}
+
+// Only a day's own week prints it, and only in the block for its place in that week.
+proof fn printed_in_its_week(day: PlannerDay, page: Page, weekly: Layout, outline: Outline) {
+  require outline.range.first <= day <= outline.range.last
+  require if page.subject is :week(start) { starts_week(start, outline.first_weekday) }
+
+  spec week = week_of(day, outline.first_weekday)
+  claim times_printed(day, page, weekly, outline.range)
+    == if page.subject == :week(week) {
+      weekly.blocks.count(block => block.kind == :day(day - week) and block.is_on(page.part))
+    } else {
+      0
+    }
+}
+
+proof fn sum_of_one(pages: [Page], at: Int, times: fn(Page) -> Int) {
+  require every i, page in pages { times(page) == Int(i == at) }
+  claim pages.sum(times) == Int(0 <= at < pages.size)
+
+  if pages.size > 0 { sum_of_one(pages[..pages.size - 1], at, times) }
+}
