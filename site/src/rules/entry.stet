@@ -1,0 +1,78 @@
+// Entries that are printed on the days they fall on, and the ways that they can repeat.
+import time
+import ./calendar {
+  DateRange, Day, Month, PlannerDay, Weekday, date_text, month_name, month_of, weekday_of,
+}
+
+pub type Ordinal = first | second | third | fourth | last
+pub type Weeks = Int where 1 <= it <= 52, "Choose from 1 to 52 weeks."
+
+pub type Repeat =
+  | once(day: PlannerDay)
+  | weekly(weekday: Weekday)
+  | every_few_weeks(weeks: Weeks, from: PlannerDay)
+  | monthly_date(date: time.Day)
+  | monthly_weekday(ordinal: Ordinal, weekday: Weekday)
+  | yearly_date(month: time.Month, date: time.Day)
+  | yearly_weekday(month: time.Month, ordinal: Ordinal, weekday: Weekday)
+
+pub data Entry { key id: Int, title: Text, repeat: Repeat, is_on_months: Bool = true }
+
+// Finds a day such as the second Tuesday or the last Friday.
+fn nth_weekday(month: Month, ordinal: Ordinal, weekday: Weekday) -> Int {
+  claim month.has(result) and weekday_of(result) == weekday
+  claim if ordinal == :last {
+    result + 7 > month.last_day()
+  } else {
+    (result - month.first_day()) / 7 == Int(ordinal)
+  }
+
+  from = if ordinal == :last { month.last_day() - 6 } else { month.first_day() + 7 * Int(ordinal) }
+  from + (Int(weekday) - Int(weekday_of(from))).floor_mod(7)
+}
+
+// A month that's too short uses its last day, so rent on the 31st is never skipped.
+fn nth_day(month: Month, date: time.Day) -> Int {
+  claim month.has(result)
+
+  month.first_day() + min(date, month.length()) - 1
+}
+
+pub fn Repeat.falls_on(self, day: Day) -> Bool {
+  month = month_of(day)
+  match self {
+    :once(only) => day == only
+    :weekly(weekday) => weekday_of(day) == weekday
+    :every_few_weeks(weeks, from) => day >= from and (day - from) % (7 * weeks) == 0
+    :monthly_date(date) => day == nth_day(month, date)
+    :monthly_weekday(ordinal, weekday) => day == nth_weekday(month, ordinal, weekday)
+    :yearly_date(number, date) => month.number == number and day == nth_day(month, date)
+    :yearly_weekday(number, ordinal, weekday) =>
+      month.number == number and day == nth_weekday(month, ordinal, weekday)
+  }
+}
+
+pub fn Repeat.days_in(self, range: DateRange) -> List<Int> {
+  range.days().filter(day => @falls_on(day))
+}
+
+pub fn Repeat.description(self) -> Text {
+  match self {
+    :once(day) => "Once, on {date_text(day)}"
+    :weekly(weekday) => "Every {weekday.title}"
+    :every_few_weeks(1, from) => "Every week from {date_text(from)}"
+    :every_few_weeks(weeks, from) => "Every {weeks} weeks from {date_text(from)}"
+    :monthly_date(date) => "The {date}{suffix(date)} of each month"
+    :monthly_weekday(ordinal, weekday) => "The {ordinal.name} {weekday.title} of each month"
+    :yearly_date(month, date) => "Every {date} {month_name(month)}"
+    :yearly_weekday(month, ordinal, weekday) =>
+      "The {ordinal.name} {weekday.title} of {month_name(month)}"
+  }
+}
+
+table suffix(date: time.Day) -> Str {
+  1 or 21 or 31 => "st"
+  2 or 22       => "nd"
+  3 or 23       => "rd"
+  else          => "th"
+}

@@ -1,0 +1,44 @@
+import ./calendar { date_of }
+import ./samples { day, range }
+
+fn dates(repeat: Repeat, from: Str, to: Str) -> Text {
+  repeat.days_in(range(from, to)).map(it => "{date_of(it)}").join(" ")
+}
+
+test "the last Friday is the fifth one in a month that has five" {
+  expect dates(:monthly_weekday(:last, :friday), "2027-01-01", "2027-04-30")
+    == "2027-01-29 2027-02-26 2027-03-26 2027-04-30"
+  expect dates(:monthly_weekday(:fourth, :friday), "2027-01-01", "2027-04-30")
+    == "2027-01-22 2027-02-26 2027-03-26 2027-04-23"
+}
+
+test "a leap day can be the last of its weekday" {
+  expect dates(:monthly_weekday(:last, :tuesday), "2028-02-01", "2028-03-01") == "2028-02-29"
+}
+
+test "a date that a month lacks moves to its last day" {
+  expect dates(:monthly_date(31), "2028-01-01", "2028-04-30")
+    == "2028-01-31 2028-02-29 2028-03-31 2028-04-30"
+  expect dates(:yearly_date(2, 29), "2027-01-01", "2028-12-31") == "2027-02-28 2028-02-29"
+}
+
+test "a yearly weekday keeps to its month" {
+  expect dates(:yearly_weekday(11, :fourth, :thursday), "2027-01-01", "2028-12-31")
+    == "2027-11-25 2028-11-23"
+}
+
+test "every few weeks counts from its first day, inside the range or before it" {
+  repeat = Repeat.every_few_weeks(2, day("2027-01-19"))
+  expect dates(repeat, "2027-01-01", "2027-02-16") == "2027-01-19 2027-02-02 2027-02-16"
+  expect dates(repeat, "2027-01-25", "2027-02-15") == "2027-02-02"
+}
+
+test "weekly and single entries" {
+  expect dates(:weekly(:sunday), "2027-01-01", "2027-01-16") == "2027-01-03 2027-01-10"
+  expect dates(:once(day("2027-06-05")), "2027-01-01", "2028-12-31") == "2027-06-05"
+  expect dates(:once(day("2026-06-05")), "2027-01-01", "2027-12-31") == ""
+}
+
+expect Repeat.monthly_weekday(:last, :friday).description() == "The last Friday of each month"
+expect Repeat.monthly_date(22).description() == "The 22nd of each month"
+expect Repeat.monthly_date(12).description() == "The 12th of each month"
