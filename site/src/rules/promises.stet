@@ -1,9 +1,10 @@
-// The three rules of SPEC.md, each proved for every outline. Nothing here runs in the page.
+// The three rules of SPEC.md, each proved for every plan. Nothing here runs in the page.
 import ./block { Block }
 import ./book { Book, Page }
 import ./calendar { DateRange, Place, PlannerDay, month_of, starts_week, week_of }
 import ./layout { Layout }
 import ./outline { Outline, WeekRow, week_rows }
+import ./plan { Plan, section_of }
 
 // How many of a page's blocks have this date, if it's a weekly page.
 spec fn times_printed(day: Int, page: Page, weekly: Layout, range: DateRange) -> Int {
@@ -12,13 +13,15 @@ spec fn times_printed(day: Int, page: Page, weekly: Layout, range: DateRange) ->
 }
 
 // Every date in the range appears exactly once in the weekly pages.
-pub proof fn every_date_appears_once(outline: Outline, weekly: Layout, day: PlannerDay) {
-  require weekly.section == :weekly and weekly.is_spread == outline.is_week_spread
-  require outline.range.first <= day <= outline.range.last
-  claim outline.bind().pages.sum(page => times_printed(day, page, weekly, outline.range)) == 1
+pub proof fn every_date_appears_once(plan: Plan, day: PlannerDay) {
+  require plan.range.first <= day <= plan.range.last
 
-  spec book = outline.bind()
-  spec week = week_of(day, outline.first_weekday)
+  spec weekly = plan.weekly
+  claim plan.book().pages.sum(page => times_printed(day, page, weekly, plan.range)) == 1
+
+  // The date is on its week's first page if its block is, and otherwise on the facing page.
+  spec book = plan.book()
+  spec week = week_of(day, plan.first_weekday)
   spec start = book.page_of(:week(week)) else 0
   spec on_first =
     weekly.blocks.count(block => block.kind == :day(day - week) and block.is_on(:whole))
@@ -26,22 +29,23 @@ pub proof fn every_date_appears_once(outline: Outline, weekly: Layout, day: Plan
   one_side_each(weekly, weekly.blocks, day - week)
   prove 0 <= at < book.pages.size
   prove every i, page in book.pages {
-    times_printed(day, page, weekly, outline.range) == Int(i == at)
+    times_printed(day, page, weekly, plan.range) == Int(i == at)
   } by {
-    printed_in_its_week(day, page, weekly, outline)
+    printed_in_its_week(day, page, weekly, plan.outline())
   }
 
-  sum_of_one(book.pages, at, page => times_printed(day, page, weekly, outline.range))
+  sum_of_one(book.pages, at, page => times_printed(day, page, weekly, plan.range))
 }
 
 // A day's week starts on just one page, and the calendar of the day's month points to that page.
 // A week that straddles two months has a day in each, so this covers them both.
-pub proof fn months_point_to_the_true_page(outline: Outline, day: PlannerDay) {
-  require outline.range.first <= day <= outline.range.last
+pub proof fn months_point_to_the_true_page(plan: Plan, day: PlannerDay) {
+  require plan.range.first <= day <= plan.range.last
 
-  spec book = outline.bind()
-  spec week = week_of(day, outline.first_weekday)
-  claim any row in week_rows(book, month_of(day), outline.first_weekday) {
+  // The date is on its week's first page if its block is, and otherwise on the facing page.
+  spec book = plan.book()
+  spec week = week_of(day, plan.first_weekday)
+  claim any row in week_rows(book, month_of(day), plan.first_weekday) {
     row.week == week
       and row.page is some(number)
       and 1 <= number <= book.pages.size
@@ -50,16 +54,18 @@ pub proof fn months_point_to_the_true_page(outline: Outline, day: PlannerDay) {
       }
   }
 
-  spec rows = week_rows(book, month_of(day), outline.first_weekday)
-  spec at = (week - week_of(month_of(day).first_day(), outline.first_weekday)) / 7
+  spec rows = week_rows(book, month_of(day), plan.first_weekday)
+  spec at = (week - week_of(month_of(day).first_day(), plan.first_weekday)) / 7
   prove 0 <= at < rows.size and rows[at].week == week and rows[at].page == book.page_of(:week(week))
 }
 
 // A two-page layout starts on an even page, which is a left one, and goes on to the next.
-pub proof fn spreads_start_on_the_left(outline: Outline) {
-  spec pages = outline.bind().pages
+pub proof fn spreads_start_on_the_left(plan: Plan) {
+  spec pages = plan.book().pages
   claim every i, page in pages {
-    if outline.is_spread(page.subject) and page.part != :second_half {
+    if section_of(page.subject) is some(section)
+        and plan.layout(section).is_spread
+        and page.part != :second_half {
       (i + 1) % 2 == 0 and pages.get(i + 1) == Page { subject: page.subject, part: :second_half }
     }
   }

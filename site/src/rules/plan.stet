@@ -1,0 +1,133 @@
+// A plan is everything that the person chose. It's what is saved, and what Undo goes back to.
+import json { Json }
+import time { Date }
+import ./block { Section }
+import ./book { Book, Subject }
+import ./calendar { DateRange, Day, Weekday }
+import ./entry { Entry }
+import ./layout { Layout }
+import ./outline { Outline, Straddle }
+import ./templates { templates }
+
+// Sizes are in millimeters. `sheet` is the paper that two pages fit on side by side.
+pub table Paper | title: Str    | width: F64 | height: F64 | sheet: Str {
+  a5            | "A5"          | 148.0      | 210.0       | "A4"
+  half_letter   | "Half Letter" | 139.7      | 215.9       | "Letter"
+  a4            | "A4"          | 210.0      | 297.0       | "A3"
+  letter        | "Letter"      | 215.9      | 279.4       | "Tabloid"
+}
+
+pub table Ink | title: Str {
+  brick       | "Brick"
+  ochre       | "Ochre"
+  forest      | "Forest"
+  indigo      | "Indigo"
+  plum        | "Plum"
+  graphite    | "Graphite"
+}
+
+pub table Typeface | title: Str {
+  serif            | "Classic"
+  sans             | "Modern"
+}
+
+pub data Plan {
+  title: Text = "My Planner",
+  range: DateRange,
+  first_weekday: Weekday = :monday,
+  straddle: Straddle = :most_days,
+  has_cover: Bool = true,
+  has_overview: Bool = true,
+  has_days: Bool = false,
+  has_tabs: Bool = true,
+  paper: Paper = :a5,
+  ink: Ink = :brick,
+  typeface: Typeface = :serif,
+  monthly: Layout,
+  weekly: Layout,
+  daily: Layout,
+  entries: List<Entry> = [],
+}
+  where monthly.section == :monthly
+    and weekly.section == :weekly
+    and daily.section == :daily
+    and have_own_ids(entries)
+
+pub Plan is Json
+
+fn have_own_ids(entries: [Entry]) -> Bool {
+  every later in 0..entries.size {
+    every earlier in 0..later { entries[earlier].id != entries[later].id }
+  }
+}
+
+// A new planner covers this year, or from October on, the next. Its entries are examples.
+pub fn Plan.starter(today: Date) -> Plan {
+  year = (if today.month >= 10 { today.year + 1 } else { today.year }).clamp(1900, 2999)
+  Plan {
+    range: DateRange {
+      first: Date { year, month: 1, day: 1 }.day_number(),
+      last: Date { year, month: 12, day: 31 }.day_number(),
+    },
+    monthly: templates(:monthly)[0].layout,
+    weekly: templates(:weekly)[0].layout,
+    daily: templates(:daily)[0].layout,
+    entries: [
+      Entry { id: 1, title: "Payday", repeat: :monthly_weekday(:last, :friday) },
+      Entry { id: 2, title: "Book club", repeat: :monthly_weekday(:second, :tuesday) },
+      Entry { id: 3, title: "New Year's Day", repeat: :yearly_date(1, 1) },
+      Entry { id: 4, title: "Water the plants", repeat: :weekly(:sunday), is_on_months: false },
+    ],
+  }
+}
+
+pub fn Plan.layout(self, section: Section) -> read Layout {
+  match section {
+    :monthly => @monthly
+    :weekly => @weekly
+    :daily => @daily
+  }
+}
+
+pub fn Plan.set_layout(edit self, take replacement: Layout) {
+  match replacement.section {
+    :monthly => @monthly = replacement
+    :weekly => @weekly = replacement
+    :daily => @daily = replacement
+  }
+}
+
+// Returns none for the pages whose design is fixed.
+pub fn section_of(subject: Subject) -> Section? {
+  match subject {
+    :month(_) => :monthly
+    :week(_) => :weekly
+    :day(_) => :daily
+    :cover | :overview(_) | :notes => none
+  }
+}
+
+pub fn Plan.outline(self) -> Outline {
+  Outline {
+    range: @range,
+    first_weekday: @first_weekday,
+    straddle: @straddle,
+    has_cover: @has_cover,
+    has_overview: @has_overview,
+    has_days: @has_days,
+    is_month_spread: @monthly.is_spread,
+    is_week_spread: @weekly.is_spread,
+    is_day_spread: @daily.is_spread,
+  }
+}
+
+pub fn Plan.book(self) -> Book { @outline().bind() }
+
+pub fn Plan.entries_on(self, day: Day) -> List<Entry> {
+  @entries.filter(it => @range.has(day) and it.repeat.falls_on(day))
+}
+
+// The entries that a calendar shows, which leave out the small routines.
+pub fn Plan.month_entries_on(self, day: Day) -> List<Entry> {
+  @entries_on(day).filter(it => it.is_on_months)
+}

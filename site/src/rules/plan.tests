@@ -1,0 +1,21 @@
+import ./samples { date, day, range }
+
+const starter = Plan.starter(Date { year: 2027, month: 9, day: 30 })
+
+expect starter.range == range("2027-01-01", "2027-12-31")
+expect Plan.starter(date("2027-10-01")).range == range("2028-01-01", "2028-12-31")
+expect json.try_decode<Plan>(json.encode(starter)) == starter
+
+test "2027 takes a cover, two overview pages, 12 months, 53 weeks and three notes pages" {
+  expect starter.book().pages.size == 1 + 2 + 12 * 2 + 53 * 2 + 3
+}
+
+test "entries stay inside the range, and routines stay off the calendars" {
+  expect starter.entries_on(day("2027-01-03")).map(it => it.title) == ["Water the plants"]
+  expect starter.month_entries_on(day("2027-01-03")).is_empty()
+  expect starter.entries_on(day("2028-01-01")).is_empty()
+}
+
+test "a saved plan whose entries share an id isn't read" {
+  expect json.try_decode<Plan>(json.encode(starter).replace(`"id":2`, `"id":1`)) is none
+}
