@@ -1,0 +1,98 @@
+// The parts of a page that are there to be written on, and their captions.
+import unicode
+import ../rules/block { Hours, Options }
+import ./area { Area, steps_in }
+import ./lettering { fitted, shortened }
+import ./sketch { Sketch, Style }
+
+const caption_height = 5.5
+const least_line_height = 5.4
+
+// The style sheet spaces the dots along each row by this much too.
+const grid_step = 5.0
+
+// Draws a block's label, if it has one, and returns the area that's left below it.
+pub fn draw_caption(edit sketch: Sketch, area: Area, label: Str) -> Area {
+  if label.is_blank() { return area }
+  strip = area.top_strip(caption_height)
+  size = Style.caption.size * Style.caption.spread
+  sketch.write(shortened(unicode.upper(label.trim()), size, area.width), :caption, strip)
+  sketch.underline(strip, :accent)
+  area.trim(top: caption_height)
+}
+
+pub fn draw_ruling(edit sketch: Sketch, area: Area, options: Options) {
+  match options.ruling {
+    :lines => for line in lines_in(area) { sketch.underline(line, :hairline) }
+    :checklist => draw_checklist(edit sketch, area)
+    :dots => draw_dots(edit sketch, area)
+    :squares => draw_squares(edit sketch, area)
+    :hours => draw_hours(edit sketch, area, options.hours)
+    :blank => {}
+  }
+}
+
+// The lines stretch a little, so that the last one is the area's bottom edge.
+pub fn lines_in(area: Area) -> List<Area> {
+  count = max(1, steps_in(area.height, least_line_height))
+  List.filled_by(count, index => area.row(index, count))
+}
+
+fn draw_checklist(edit sketch: Sketch, area: Area) {
+  for line in lines_in(area) {
+    sketch.fill(line.left_strip(3.0).middle_square(2.6), :ring, radius: 0.5)
+    sketch.underline(line, :hairline)
+  }
+}
+
+// The largest grid of whole squares that fits, in the middle of the area.
+fn whole_squares(area: Area) -> Area {
+  width = F64(steps_in(area.width - 0.5, grid_step)) * grid_step
+  height = F64(steps_in(area.height - 2.0, grid_step)) * grid_step
+  Area { x: area.middle_x() - width / 2.0, y: area.bottom() - height, width, height }
+}
+
+fn draw_dots(edit sketch: Sketch, area: Area) {
+  // A row runs a hair past its last dot, which rounding would otherwise drop.
+  grid = whole_squares(area).trim(right: -0.1)
+  for row in 0..=steps_in(grid.height, grid_step) {
+    sketch.underline(grid.top_strip(F64(row) * grid_step), :dots)
+  }
+}
+
+fn draw_squares(edit sketch: Sketch, area: Area) {
+  grid = whole_squares(area)
+  for row in 0..=steps_in(grid.height, grid_step) {
+    sketch.underline(grid.top_strip(F64(row) * grid_step), :hairline)
+  }
+
+  for column in 0..=steps_in(grid.width, grid_step) {
+    sketch.line_left_of(grid.trim(left: F64(column) * grid_step), :hairline)
+  }
+}
+
+// A short ruler marks only every second or third hour, and a tall one adds the half hours.
+pub fn draw_hours(edit sketch: Sketch, area: Area, hours: Hours) {
+  count = hours.to - hours.from
+  step = count.ceil_div(max(1, steps_in(area.height, 3.5)))
+  rows = count.ceil_div(step)
+  for index in 0..rows {
+    row = area.row(index, rows)
+    hour = hours.from + index * step
+    sketch.write(hour.zero_pad(2), :quiet, row.top_strip(min(row.height, 4.5)).left_strip(5.0))
+    if row.height >= 9.0 { sketch.underline(row.row(0, 2).trim(left: 6.0), :dotted) }
+    sketch.underline(row, :hairline)
+  }
+}
+
+// Writes entries' titles from the top of an area, and returns the height that they took.
+pub fn draw_entries(
+  edit sketch: Sketch,
+  area: Area,
+  titles: [Text],
+  line_height: F64,
+) -> ignorable F64 {
+  lines = fitted(titles, Style.entry.size, area.width, max(1, steps_in(area.height, line_height)))
+  for index, line in lines { sketch.write(line, :entry, area.line(index, line_height)) }
+  F64(lines.size) * line_height
+}
