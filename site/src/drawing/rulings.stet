@@ -85,14 +85,8 @@ pub fn draw_hours(edit sketch: Sketch, area: Area, hours: Hours) {
   }
 }
 
-// Writes entries' titles from the top of an area, and returns the height that they took.
-pub fn draw_entries(
-  edit sketch: Sketch,
-  area: Area,
-  titles: [Text],
-  line_height: F64,
-) -> ignorable F64 {
+// Writes entries' titles from the top of an area.
+pub fn draw_entries(edit sketch: Sketch, area: Area, titles: [Text], line_height: F64) {
   lines = fitted(titles, Style.entry.size, area.width, max(1, steps_in(area.height, line_height)))
   for index, line in lines { sketch.write(line, :entry, area.line(index, line_height)) }
-  F64(lines.size) * line_height
 }

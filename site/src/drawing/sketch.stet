@@ -18,6 +18,7 @@ pub table Style | size: F64 | spread: F64 {
   reversed      | 2.3       | 1.1
   quiet         | 2.2       | 1.0
   reference     | 2.4       | 1.0
+  tab           | 2.3       | 1.1
   folio         | 3.0       | 1.1
 }
 

@@ -1,6 +1,6 @@
 // The blocks that layouts are made of.
 import ./book { Part }
-import ./calendar { DateRange, Day, Place }
+import ./calendar { DateRange, Day, Month, Place }
 import ./frame { Frame, page_columns }
 
 pub table Section | title: Str {
@@ -22,6 +22,8 @@ pub table Kind      | title: Str       | min_width: Int | min_height: Int {
 
 // The blocks that carry the dates and the page references, which a layout can't do without.
 pub fn Kind.is_required(self) -> Bool { self is :calendar | :day(_) }
+
+pub fn Kind.has_label(self) -> Bool { self is :hours | :habits | :agenda | :notes }
 
 // A weekly layout takes no block that would print its dates a second time.
 pub table allows(section: Section, kind: Kind) -> Bool {
@@ -50,6 +52,14 @@ pub table Nearby | title: Str {
   previous       | "Last month"
   current        | "This month"
   next           | "Next month"
+}
+
+pub fn Nearby.from(self, month: Month) -> Month {
+  match self {
+    :previous => month.previous()
+    :current => month
+    :next => month.next()
+  }
 }
 
 pub type Hour = Int where 0 <= it <= 24

@@ -1,0 +1,136 @@
+// Fills a layout's block with what it holds on one page.
+import ../rules/block { Block, Options }
+import ../rules/calendar { date_of, month_of, week_number, weekday_of }
+import ./area { Area, steps_in }
+import ./calendars { draw_calendar, draw_reference, draw_small_month }
+import ./lettering { at_most, shortened }
+import ./rulings { draw_caption, draw_entries, draw_hours, draw_ruling, lines_in }
+import ./scene { Scene }
+import ./sketch { Sketch, Style }
+
+pub fn draw_block(edit sketch: Sketch, scene: Scene, block: Block) {
+  options = block.options
+  var area = scene.area_of(block.frame)
+  if block.kind.has_label() { area = draw_caption(edit sketch, area, options.label) }
+  month = scene.months()[0]
+
+  match block.kind {
+    :heading => draw_heading(edit sketch, scene, area)
+    :calendar => draw_calendar(edit sketch, scene, block.frame, month)
+    :day(place) => draw_day(edit sketch, scene, area, block, place)
+    :small_month => draw_small_month(edit sketch, scene, area, options.month.from(month))
+    :hours => draw_hours(edit sketch, area, options.hours)
+    :habits => draw_habits(edit sketch, scene, area, options.habits)
+    :agenda => draw_agenda(edit sketch, scene, area)
+    :notes => draw_ruling(edit sketch, area, options)
+  }
+}
+
+pub fn draw_title(edit sketch: Sketch, area: Area, above: Str, title: Str) {
+  sketch.write(above.upper_ascii(), :caption, area.top_strip(4.0))
+  size = min(0.55 * area.height, 14.0)
+  sketch.write(title, :title, area.trim(top: 4.0).top_strip(1.15 * size), size: size)
+}
+
+// A week's heading names its months and not its dates, which are printed once, in the day blocks.
+fn draw_heading(edit sketch: Sketch, scene: Scene, area: Area) {
+  months = scene.months()
+  match scene.subject() {
+    :week(week) => {
+      (first, last) = (months[0].year, months[months.size - 1].year)
+      years = if first == last { "{first}" } else { "{first}–{last}" }
+      names = months.map(month => month.name()).join(" – ")
+      draw_title(edit sketch, area, "Week {week_number(week)} · {years}", names)
+    }
+    :day(day) => draw_title(
+      edit sketch,
+      area,
+      month_of(day).title(),
+      "{weekday_of(day).title} {date_of(day).day}",
+    )
+    else => draw_title(edit sketch, area, "{months[0].year}", months[0].name())
+  }
+}
+
+fn draw_day(edit sketch: Sketch, scene: Scene, area: Area, block: Block, place: Int) {
+  :week(week) = scene.subject() else panic("only a weekly layout has day blocks")
+  (header, body) = (area.top_strip(6.0), area.trim(top: 6.0))
+  weekday = weekday_of(week + place)
+  name = if area.width < 45.0 { weekday.short().upper_ascii() } else { weekday.title.upper_ascii() }
+
+  // Hours start below a band for entries, so that they line up from one day to the next.
+  band = if block.options.ruling == :hours { min(7.0, body.height / 2.0) } else { 0.0 }
+  draw_ruling(edit sketch, body.trim(top: band), block.options)
+  if band > 0.0 { sketch.fill(body.top_strip(band), :wash) }
+
+  day = block.date_in(week, scene.plan.range) else {
+    sketch.write(name, :outside, header)
+    sketch.underline(header, :hairline)
+    return
+  }
+
+  sketch.write("{date_of(day).day}", :date, header.left_strip(6.0), size: 4.4)
+  sketch.write(name, :caption, header.trim(left: 7.0))
+  sketch.underline(header, :rule)
+  draw_reference(edit sketch, header.right_strip(8.0), scene.book.page_of(:day(day)))
+
+  titles = scene.plan.entries_on(day).map(entry => entry.title)
+  if band > 0.0 {
+    draw_entries(edit sketch, body.top_strip(band).trim(left: 0.8), titles, 3.5)
+  } else {
+    draw_entries(edit sketch, body.trim(left: 7.0), titles, lines_in(body)[0].height)
+  }
+}
+
+fn draw_agenda(edit sketch: Sketch, scene: Scene, area: Area) {
+  titles = if scene.subject() is :day(day) {
+    scene.plan.entries_on(day).map(entry => entry.title)
+  } else {
+    scene.days().flat_map(
+      day => scene.plan.month_entries_on(day)
+        .map(entry => "{weekday_of(day).short()} {date_of(day).day} · {entry.title}")
+    )
+  }
+
+  draw_ruling(edit sketch, area, Options { ruling: :lines })
+  draw_entries(edit sketch, area, titles, lines_in(area)[0].height)
+}
+
+// Each habit has a row, with a ring for each of the page's days. Spare rows are left to write in.
+fn draw_habits(edit sketch: Sketch, scene: Scene, area: Area, habits: Str) {
+  days = scene.days()
+  header_height = if days.size > 1 { 4.5 } else { 0.0 }
+  body = area.trim(top: header_height)
+  rings = area.right_strip(min(5.0 * F64(days.size), area.width - 18.0))
+  names = habits.lines().filter(line => not line.is_blank()).map(line => Text(line.trim()))
+  rows = names.size.clamp(lines_in(body).size, steps_in(body.height, 3.2))
+
+  for index in 0..rows { sketch.underline(body.row(index, rows), :hairline) }
+  for index, name in at_most(names, rows) {
+    cell = body.row(index, rows).trim(right: rings.width + 0.5)
+    sketch.write(shortened(name, Style.figure.size, cell.width), :figure, cell)
+  }
+
+  for index, day in days {
+    if not scene.plan.range.has(day) { continue }
+    column = rings.column(index, days.size)
+    if days.size > 1 {
+      mark = if days.size == 7 { weekday_of(day).initial() } else { "{date_of(day).day}" }
+      sketch.write(
+        mark,
+        :quiet,
+        column.top_strip(header_height),
+        align: :middle,
+        size: min(2.2, 0.6 * column.width),
+      )
+    }
+
+    for row in 0..rows {
+      sketch.circle(
+        column.trim(top: header_height).row(row, rows),
+        min(2.6, 0.75 * column.width),
+        :ring,
+      )
+    }
+  }
+}

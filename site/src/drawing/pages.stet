@@ -1,0 +1,80 @@
+// Draws a whole page: its layout's blocks, and the footer and tabs around them.
+import ../rules/block { Options }
+import ../rules/book { Subject }
+import ../rules/calendar { Month, week_number, week_of }
+import ../rules/plan { section_of }
+import ./blocks { draw_block }
+import ./lettering { width_of }
+import ./rulings { draw_caption, draw_ruling }
+import ./scene { Scene }
+import ./sketch { Sketch, Style }
+
+pub fn draw_page(scene: Scene) -> Sketch {
+  var sketch = Sketch {}
+  if section_of(scene.subject()) is some(section) {
+    for block in scene.plan.layout(section).blocks {
+      if block.is_on(scene.page().part) { draw_block(edit sketch, scene, block) }
+    }
+  } else {
+    below = draw_caption(edit sketch, scene.body(), "Notes")
+    draw_ruling(edit sketch, below, Options { ruling: :dots })
+  }
+
+  if scene.subject() != :cover { draw_footer(edit sketch, scene) }
+  if scene.plan.has_tabs {
+    for month in scene.months() { draw_tab(edit sketch, scene, month) }
+  }
+
+  sketch
+}
+
+// The pages that someone would turn to from this one.
+fn related(scene: Scene) -> List<(Text, Subject)> {
+  var found = scene.months().map(month => (month.name(), Subject.month(month)))
+  match scene.subject() {
+    :month(own) =>
+      found = [own.previous(), own.next()].map(month => (month.name(), Subject.month(month)))
+    :day(day) => {
+      week = week_of(day, scene.plan.first_weekday)
+      found.push(("Week {week_number(week)}", :week(week)))
+    }
+    else => {}
+  }
+
+  found
+}
+
+// The page's number goes in its outer corner, and its references run up to the inner one.
+fn draw_footer(edit sketch: Sketch, scene: Scene) {
+  footer = scene.body().trim(bottom: -7.5).bottom_strip(4.0)
+  sketch.write("{scene.number}", :folio, footer, align: if scene.is_left() { :start } else { :end })
+
+  gap = 4.0
+  references = related(scene).filter_map(
+    ((name, subject)) => scene.book.page_of(subject).map(number => ("{name} p. {number}", number))
+  )
+  total = references.map(it => width_of(it.0, Style.reference.size) + gap).sum() - gap
+  var rest = if scene.is_left() { footer.right_strip(total) } else { footer }
+  for (text, number) in references {
+    width = width_of(text, Style.reference.size)
+    sketch.write(text, :reference, rest.left_strip(width), link: number)
+    rest = rest.trim(left: width + gap)
+  }
+}
+
+// Tabs step down the outer edge, a month at a time. Their letters keep clear of the last four
+// millimeters, which most printers can't reach.
+fn draw_tab(edit sketch: Sketch, scene: Scene, month: Month) {
+  row = scene.sheet()
+    .trim(top: 9.0, bottom: 14.0)
+    .row(month.number - 1, 12)
+    .trim(top: 0.5, bottom: 0.5)
+  tab = if scene.is_left() { row.left_strip(8.0) } else { row.right_strip(8.0) }
+  letters =
+    (if scene.is_left() { tab.right_strip(4.5) } else { tab.left_strip(4.5) }).middle_square(8.4)
+  sketch.fill(tab, :tint)
+  name = month.short().upper_ascii()
+  for index, letter in name.bytes {
+    sketch.write("{Char(letter)}", :tab, letters.row(index, 3), align: :middle)
+  }
+}

@@ -1,0 +1,81 @@
+import ../rules/block { Section }
+import ../rules/calendar { DateRange, Weekday, date_of }
+import ../rules/outline { Straddle }
+import ../rules/plan { Plan }
+import ../rules/samples { date, day, range }
+import ../rules/templates { templates }
+
+fn starter() -> Plan { Plan.starter(date("2027-01-01")) }
+
+fn drawn(plan: Plan, number: Int) -> Sketch {
+  book = plan.book()
+  draw_page(Scene { plan, book, number })
+}
+
+test "the weekly pages print the range's dates, in order, and no others" (
+  start: u8,
+  length: u8,
+  first_weekday: Weekday,
+  straddle: Straddle,
+  choice: u8,
+) {
+  // Most of these ranges have 29 February 2028 in them.
+  first = day("2028-03-10") - start / 4
+  dates = DateRange { first, last: first + length / 2 }
+  plan = Plan {
+    ..starter(),
+    range: dates,
+    first_weekday,
+    straddle,
+    weekly: templates(:weekly)[choice % 3].layout,
+  }
+
+  book = plan.book()
+  var printed = List<Text>()
+  for i, page in book.pages {
+    if page.subject is :week(_) {
+      printed += draw_page(Scene { plan, book, number: i + 1 }).texts(:date)
+    }
+  }
+
+  expect printed == date_of(dates.first).through(date_of(dates.last)).map(it => "{it.day}")
+}
+
+test "a straddling week names both months, points to both, and has both tabs" {
+  left = drawn(starter(), 38)
+  expect left.texts(:title) == ["March – April"]
+  expect left.texts(:caption).has("WEEK 13 · 2027")
+  expect left.texts(:reference) == ["March p. 26", "April p. 36"]
+  expect left.labels.filter_map(it => it.link) == [26, 36]
+  expect left.texts(:tab).join("") == "MARAPR"
+  expect left.texts(:folio) == ["38"]
+}
+
+test "days before the range are undated, and have no habit rings" {
+  left = drawn(starter(), 6)
+  expect left.texts(:date).is_empty() and left.texts(:outside) == ["MONDAY", "TUESDAY", "WEDNESDAY"]
+  expect left.texts(:quiet) == ["F", "S", "S"]
+  expect drawn(starter(), 7).texts(:entry) == ["New Year's Day", "Water the plants"]
+}
+
+test "a daily page and its week point to each other" {
+  plan = Plan { ..starter(), range: range("2027-01-28", "2027-01-30"), has_days: true }
+  expect drawn(plan, 7).texts(:reference) == ["p. 8", "p. 9", "p. 10", "January p. 4"]
+  friday = drawn(plan, 9)
+  expect friday.texts(:title) == ["Friday 29"] and friday.texts(:entry) == ["Payday"]
+  expect friday.texts(:reversed) == ["29"]
+  expect friday.texts(:reference) == ["p. 4", "p. 6", "January p. 4", "Week 4 p. 6"]
+}
+
+test "a month lists its entries, and its habit grid has a column for each day" {
+  plan = Plan {
+    ..starter(),
+    range: range("2028-02-01", "2028-03-31"),
+    monthly: templates(:monthly)[1].layout,
+  }
+
+  right = drawn(plan, 5)
+  expect right.texts(:entry) == ["Tue 8 · Book club", "Fri 25 · Payday"]
+  expect right.texts(:quiet) == List.filled_by(29, i => "{i + 1}")
+  expect right.texts(:reference) == ["March p. 14"]
+}
