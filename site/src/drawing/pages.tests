@@ -1,4 +1,3 @@
-import ../rules/block { Section }
 import ../rules/calendar { DateRange, Weekday, date_of }
 import ../rules/outline { Straddle }
 import ../rules/plan { Plan }

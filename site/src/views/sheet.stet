@@ -1,0 +1,50 @@
+// One page of the book as SVG. The screen and the printer both get this drawing.
+import ../drawing/pages { draw_page }
+import ../drawing/scene { Scene }
+import ../drawing/sketch { Label, Pen }
+import ../state/planner
+
+// Page references are links, which also work in a PDF, unless the page is only a thumbnail.
+pub view Sheet(number: Int, has_links: Bool = true, on.follow: Int) {
+  live paper = planner.current.paper
+  live drawn = draw_page(Scene { plan: planner.current, book: planner.book, number })
+
+  <svg
+    class="sheet"
+    viewBox="0 0 {@paper.width} {@paper.height}"
+    role="group"
+    aria-label="Page {number}"
+  >
+    for i, shape in @drawn.shapes key i {
+      area = shape.area
+      <rect
+        class="paint-{shape.paint.name}"
+        x={area.x}
+        y={area.y}
+        width={area.width}
+        height={area.height}
+        rx={shape.radius}
+      />
+    }
+    for pen in Pen.all { <path class="pen-{pen.name}" d={@drawn.path(pen)}/> }
+    for i, label in @drawn.labels key i {
+      if has_links and label.link is some(target) {
+        <a href="#page-{target}" on.click.prevent={on.follow(target)}><Lettering label={label}/></a>
+      } else {
+        <Lettering label={label}/>
+      }
+    }
+  </svg>
+}
+
+view Lettering(label: Label) {
+  <text
+    class="text-{label.style.name}"
+    x={label.x()}
+    y={label.baseline()}
+    font-size={label.size}
+    text-anchor={label.align.name}
+  >
+    {label.text}
+  </text>
+}
