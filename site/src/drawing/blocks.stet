@@ -1,6 +1,6 @@
 // Fills a layout's block with what it holds on one page.
 import ../rules/block { Block, Options }
-import ../rules/calendar { date_of, month_of, week_number, weekday_of }
+import ../rules/calendar { Month, date_of, month_of, week_number, weekday_of }
 import ./area { Area, steps_in }
 import ./calendars { draw_calendar, draw_reference, draw_small_month }
 import ./lettering { at_most, shortened }
@@ -32,16 +32,18 @@ pub fn draw_title(edit sketch: Sketch, area: Area, above: Str, title: Str) {
   sketch.write(title, :title, area.trim(top: 4.0).top_strip(1.15 * size), size: size)
 }
 
+// Such as "March 2027", "March – April 2027" or "December 2027 – January 2028".
+pub fn months_title(months: [Month]) -> Text {
+  (first, last) = (months[0], months[months.size - 1])
+  if first == last { return last.title() }
+  "{if first.year == last.year { first.name() } else { first.title() }} – {last.title()}"
+}
+
 // A week's heading names its months and not its dates, which are printed once, in the day blocks.
 fn draw_heading(edit sketch: Sketch, scene: Scene, area: Area) {
   months = scene.months()
   match scene.subject() {
-    :week(week) => {
-      (first, last) = (months[0].year, months[months.size - 1].year)
-      years = if first == last { "{first}" } else { "{first}–{last}" }
-      names = months.map(month => month.name()).join(" – ")
-      draw_title(edit sketch, area, "Week {week_number(week)} · {years}", names)
-    }
+    :week(week) => draw_title(edit sketch, area, "Week {week_number(week)}", months_title(months))
     :day(day) => draw_title(
       edit sketch,
       area,

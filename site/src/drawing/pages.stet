@@ -2,8 +2,9 @@
 import ../rules/block { Options }
 import ../rules/book { Subject }
 import ../rules/calendar { Month, week_number, week_of }
-import ../rules/plan { section_of }
+import ../rules/layout { Layout }
 import ./blocks { draw_block }
+import ./front_pages { draw_cover, draw_overview }
 import ./lettering { width_of }
 import ./rulings { draw_caption, draw_ruling }
 import ./scene { Scene }
@@ -11,13 +12,16 @@ import ./sketch { Sketch, Style }
 
 pub fn draw_page(scene: Scene) -> Sketch {
   var sketch = Sketch {}
-  if section_of(scene.subject()) is some(section) {
-    for block in scene.plan.layout(section).blocks {
-      if block.is_on(scene.page().part) { draw_block(edit sketch, scene, block) }
+  match scene.subject() {
+    :cover => draw_cover(edit sketch, scene)
+    :overview(position) => draw_overview(edit sketch, scene, position)
+    :month(_) => draw_layout(edit sketch, scene, scene.plan.monthly)
+    :week(_) => draw_layout(edit sketch, scene, scene.plan.weekly)
+    :day(_) => draw_layout(edit sketch, scene, scene.plan.daily)
+    :notes => {
+      below = draw_caption(edit sketch, scene.body(), "Notes")
+      draw_ruling(edit sketch, below, Options { ruling: :dots })
     }
-  } else {
-    below = draw_caption(edit sketch, scene.body(), "Notes")
-    draw_ruling(edit sketch, below, Options { ruling: :dots })
   }
 
   if scene.subject() != :cover { draw_footer(edit sketch, scene) }
@@ -26,6 +30,12 @@ pub fn draw_page(scene: Scene) -> Sketch {
   }
 
   sketch
+}
+
+fn draw_layout(edit sketch: Sketch, scene: Scene, layout: Layout) {
+  for block in layout.blocks {
+    if block.is_on(scene.page().part) { draw_block(edit sketch, scene, block) }
+  }
 }
 
 // The pages that someone would turn to from this one.

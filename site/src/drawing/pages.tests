@@ -42,8 +42,8 @@ test "the weekly pages print the range's dates, in order, and no others" (
 
 test "a straddling week names both months, points to both, and has both tabs" {
   left = drawn(starter(), 38)
-  expect left.texts(:title) == ["March – April"]
-  expect left.texts(:caption).has("WEEK 13 · 2027")
+  expect left.texts(:title) == ["March – April 2027"]
+  expect left.texts(:caption).has("WEEK 13")
   expect left.texts(:reference) == ["March p. 26", "April p. 36"]
   expect left.labels.filter_map(it => it.link) == [26, 36]
   expect left.texts(:tab).join("") == "MARAPR"
@@ -77,4 +77,22 @@ test "a month lists its entries, and its habit grid has a column for each day" {
   expect right.texts(:entry) == ["Tue 8 · Book club", "Fri 25 · Payday"]
   expect right.texts(:quiet) == List.filled_by(29, i => "{i + 1}")
   expect right.texts(:reference) == ["March p. 14"]
+}
+
+test "the cover has the title, the dates and a dot for each day, but no page number" {
+  cover = drawn(Plan { ..starter(), range: range("2027-09-01", "2028-08-31") }, 1)
+  expect cover.labels.map(it => it.text) == ["2027–2028", "My Planner", "1 Sep 2027 – 31 Aug 2028"]
+  expect cover.shapes.count(it => it.paint != :wash) == 366
+}
+
+test "a long title is printed whole" {
+  title = "The Donaudampfschifffahrtsgesellschaft choir and its year"
+  expect drawn(Plan { ..starter(), title }, 1).texts(:title).join(" ") == title
+}
+
+test "the overview has six months to a page" {
+  plan = Plan { ..starter(), range: range("2027-09-01", "2028-03-05") }
+  expect drawn(plan, 2).texts(:title) == ["September 2027 – February 2028"]
+  expect drawn(plan, 3).texts(:caption) == ["AT A GLANCE", "MARCH"]
+  expect drawn(plan, 3).texts(:reference) == ["p. 68", "p. 70"]
 }

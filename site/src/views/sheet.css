@@ -23,8 +23,9 @@ path { fill: none; stroke: var(--pale); stroke-width: 0.15; }
 .pen-accent { stroke: var(--ink); stroke-width: 0.3; }
 
 text { fill: var(--black); }
-.text-title, .text-subtitle, .text-date, .text-folio { font-family: var(--display-font); font-variant-numeric: lining-nums; }
-.text-title { font-weight: var(--display-weight); }
+.text-year, .text-title, .text-subtitle, .text-date, .text-folio { font-family: var(--display-font); font-variant-numeric: lining-nums; }
+.text-year, .text-title { font-weight: var(--display-weight); }
+.text-year { fill: var(--ink); }
 .text-caption, .text-tab { fill: var(--ink); font-weight: 700; }
 .text-caption { letter-spacing: 0.1em; }
 .text-entry, .text-subtitle { fill: var(--ink); font-style: italic; }

@@ -1,0 +1,74 @@
+// The cover, and the overview of the months that serves as the table of contents.
+import ../rules/calendar { Month, date_text, weekday_of }
+import ../rules/outline { months_per_overview }
+import ./area { Area }
+import ./blocks { draw_title, months_title }
+import ./calendars { draw_small_month }
+import ./lettering { wrapped }
+import ./scene { Scene }
+import ./sketch { Paint, Sketch }
+
+pub fn draw_cover(edit sketch: Sketch, scene: Scene) {
+  panel = scene.sheet().inset(10.0)
+  inside = panel.inset(0.09 * panel.width)
+  range = scene.plan.range
+  sketch.fill(panel, :wash, radius: 2.0)
+  sketch.write(range.years(), :year, inside.row(0, 5), size: inside.height / 5.0)
+  draw_book_title(edit sketch, inside.row(1, 5), scene.plan.title)
+
+  dates = inside.bottom_strip(6.0)
+  sketch.write("{date_text(range.first)} – {date_text(range.last)}", :subtitle, dates)
+  draw_dots_of_days(edit sketch, scene, inside.row(1, 2).trim(bottom: 12.0))
+}
+
+// A long title is set smaller until all of it fits.
+fn draw_book_title(edit sketch: Sketch, area: Area, title: Str) {
+  var size = area.height / 2.6
+  loop {
+    lines = wrapped(title, size, area.width)
+    is_whole = lines.all(line => not line.ends_with("…") or title.contains(line))
+    if is_whole and F64(lines.size) * 1.2 * size <= area.height or size < 3.0 {
+      for index, line in lines {
+        sketch.write(line, :title, area.line(index, 1.2 * size), size: size)
+      }
+
+      return
+    }
+
+    size *= 0.9
+  }
+}
+
+// The cover's pattern is the planner itself: a row for each month, and a dot for each day, with the
+// weekends filled in.
+fn draw_dots_of_days(edit sketch: Sketch, scene: Scene, area: Area) {
+  months = scene.plan.range.months()
+  step = min(area.height / F64(months.size), 1.6 * area.width / 31.0)
+  rows = area.bottom_strip(step * F64(months.size))
+  for index, month in months {
+    for offset in 0..month.length() {
+      day = month.first_day() + offset
+      if not scene.plan.range.has(day) { continue }
+      cell = rows.line(index, step).column(offset, 31)
+      paint: Paint = if weekday_of(day).is_weekend() { :solid } else { :tint }
+      sketch.circle(cell, 0.75 * min(cell.width, step), paint)
+    }
+  }
+}
+
+pub fn draw_overview(edit sketch: Sketch, scene: Scene, position: Int) {
+  all = scene.plan.range.months()
+  from = position * months_per_overview
+  months = all[from..min(from + months_per_overview, all.size)]
+  draw_title(edit sketch, scene.body().top_strip(18.0), "At a glance", months_title(months))
+
+  below = scene.body().trim(left: -3.0, top: 18.0, right: -3.0)
+  for index, month in months {
+    draw_small_month(
+      edit sketch,
+      scene,
+      below.column(index % 2, 2).row(index / 2, 3).inset(3.0),
+      month,
+    )
+  }
+}
