@@ -27,6 +27,15 @@
 .top-bar h1 { display: flex; gap: 0.5rem; align-items: center; margin: 0 auto 0 0; font-size: 1.35rem; white-space: nowrap; }
 .top-bar h1 svg { color: var(--primary-text); }
 
+.tools { grid-area: tools; display: flex; flex-direction: column; width: 22.5rem; border-right: 1px solid var(--border); }
+.panel { flex: 1; min-height: 0; margin: 0; padding: 0 1.25rem; overflow-y: auto; }
+.panel section { display: grid; grid-template-columns: minmax(0, 1fr); gap: 0.75rem; padding-block: 1rem; }
+.panel section + section { border-top: 1px solid var(--border); }
+.panel :is(h2, p) { margin: 0; }
+.panel h2 { font-size: 1.15rem; }
+.pair { display: grid; grid-template-columns: repeat(2, minmax(0, 1fr)); gap: 0.75rem; }
+.chips { display: flex; flex-wrap: wrap; gap: 0.4rem; }
+
 .stage { grid-area: stage; display: flex; flex-direction: column; background: var(--desk); }
 
 /* The book is as large as fits on the desk, at its paper's own proportions. */
@@ -52,6 +61,7 @@
 
 @media (width < 56rem) {
   .studio { grid-template: "bar" auto "stage" auto "tools" auto / minmax(0, 1fr); height: auto; }
+  .tools { width: auto; border: 0; }
   .top-bar { padding-inline: 0.75rem; }
   .top-bar h1 { font-size: 1.1rem; }
   .desk { flex: none; height: calc(54vw / var(--page-ratio)); }

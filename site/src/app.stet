@@ -1,14 +1,52 @@
-import icons { Icon }
+import widgets/shortcuts { Command }
+import widgets/tooltips
 import ./state/planner
+import ./views/book_panel { BookPanel, Totals }
 import ./views/reader { Reader }
+import ./views/top_bar { TopBar }
+
+type Shortcut = undo | redo
+
+const commands = [
+  Command { id: Shortcut.undo, label: "Undo", keys: "mod+z" },
+  Command { id: Shortcut.redo, label: "Redo", keys: "mod+shift+z" },
+]
+
+var listener = shortcuts.Listener()
+
+fn run(shortcut: Shortcut) {
+  match shortcut {
+    :undo => planner.go_back()
+    :redo => planner.go_forward()
+  }
+}
 
 view Page() {
-  <div class="app paper-{planner.current.paper.name} ink-{planner.current.ink.name} face-{planner.current.typeface.name}">
+  live plan = planner.current
+
+  <div
+    class="paper-{@plan.paper.name} ink-{@plan.ink.name} face-{@plan.typeface.name}"
+    on.keydown={if @listener.press(event, commands) is some(shortcut) { run(shortcut) }}
+  >
     <div class="studio">
-      <header class="top-bar">
-        <h1><Icon name={icons.notebook_tabs}/>"Planner Maker"</h1>
-      </header>
+      <TopBar/>
+      <Tools/>
       <main class="stage"><Reader/></main>
+      <tooltips.Tooltips/>
     </div>
   </div>
+}
+
+view Tools() {
+  <aside class="tools">
+    <div class="panel">
+      if planner.is_unreadable {
+        <p class="alert warning">
+          "The planner saved here couldn't be read, so this is a new one."
+        </p>
+      }
+      <BookPanel/>
+    </div>
+    <Totals/>
+  </aside>
 }

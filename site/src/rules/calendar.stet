@@ -124,3 +124,20 @@ pub fn DateRange.years(self) -> Text {
   (from, to) = (month_of(@first).year, month_of(@last).year)
   if from == to { "{from}" } else { "{from}–{to}" }
 }
+
+// The ranges that people most often want, with their names.
+pub fn usual_ranges(today: Date) -> List<(Text, DateRange)> {
+  year = today.year.clamp(1900, 2998)
+  [
+    ("{year}", DateRange.of_months(Month { year, number: 1 }, 12)),
+    ("{year + 1}", DateRange.of_months(Month { year: year + 1, number: 1 }, 12)),
+    ("School year", DateRange.of_months(Month { year, number: 9 }, 12)),
+    ("3 months", DateRange.of_months(Month { year, number: today.month }, 3)),
+  ]
+}
+
+pub fn DateRange.of_months(first: Month, count: Int) -> DateRange {
+  var last = first
+  for _ in 1..count { last = last.next() }
+  DateRange { first: first.first_day(), last: last.last_day() }
+}

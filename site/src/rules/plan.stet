@@ -3,7 +3,7 @@ import json { Json }
 import time { Date }
 import ./block { Section }
 import ./book { Book, Subject }
-import ./calendar { DateRange, Day, Weekday }
+import ./calendar { DateRange, Day, Month, Weekday }
 import ./entry { Entry }
 import ./layout { Layout }
 import ./outline { Outline, Straddle }
@@ -65,10 +65,7 @@ fn have_own_ids(entries: [Entry]) -> Bool {
 pub fn Plan.starter(today: Date) -> Plan {
   year = (if today.month >= 10 { today.year + 1 } else { today.year }).clamp(1900, 2999)
   Plan {
-    range: DateRange {
-      first: Date { year, month: 1, day: 1 }.day_number(),
-      last: Date { year, month: 12, day: 31 }.day_number(),
-    },
+    range: DateRange.of_months(Month { year, number: 1 }, 12),
     monthly: templates(:monthly)[0].layout,
     weekly: templates(:weekly)[0].layout,
     daily: templates(:daily)[0].layout,
