@@ -1,4 +1,5 @@
 @import "stet/look";
+@import "./print.css";
 
 @palette { color: #a8432d; gray: warm; buttons: ink }
 
@@ -18,6 +19,8 @@
 .face-sans { --display-font: Helvetica, Arial, "Liberation Sans", sans-serif; --display-weight: 700; }
 
 .studio {
+  --page-ratio: calc(var(--page-width) / var(--page-height));
+
   display: grid;
   grid-template: "bar bar" auto "tools stage" minmax(0, 1fr) / auto minmax(0, 1fr);
   height: 100dvh;
@@ -35,6 +38,7 @@
 .panel h2 { font-size: 1.15rem; }
 .pair { display: grid; grid-template-columns: repeat(2, minmax(0, 1fr)); gap: 0.75rem; }
 .chips { display: flex; flex-wrap: wrap; gap: 0.4rem; }
+.chips [aria-pressed="true"] { background: var(--ink); color: white; }
 
 .stage { grid-area: stage; display: flex; flex-direction: column; background: var(--desk); }
 
@@ -43,10 +47,11 @@
 
 .opening {
   display: grid;
-  grid-template-columns: repeat(2, min(47cqw, 90cqh * var(--page-ratio)));
+  grid-template-columns: repeat(2, min(47cqw, (100cqh - 4.5rem) * var(--page-ratio)));
   place-content: center;
   width: 100cqw;
   height: 100cqh;
+  padding-bottom: 1.75rem;
 }
 
 .leaf { position: relative; background: white; box-shadow: 0 1px 2px #0003, 0 14px 24px -12px #0006; }
@@ -55,14 +60,10 @@
 .leaf.left::after { background: linear-gradient(to left, #4a35202e, #4a35200a 2.5%, transparent 8%); }
 .leaf.right::after { background: linear-gradient(to right, #4a352020, transparent 5%); }
 
-.paper-a5, .paper-a4 { --page-ratio: 0.705; }
-.paper-half_letter { --page-ratio: 0.647; }
-.paper-letter { --page-ratio: 0.773; }
-
 @media (width < 56rem) {
   .studio { grid-template: "bar" auto "stage" auto "tools" auto / minmax(0, 1fr); height: auto; }
   .tools { width: auto; border: 0; }
   .top-bar { padding-inline: 0.75rem; }
   .top-bar h1 { font-size: 1.1rem; }
-  .desk { flex: none; height: calc(54vw / var(--page-ratio)); }
+  .desk { flex: none; height: calc(47vw / var(--page-ratio) + 4.5rem); }
 }

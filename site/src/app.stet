@@ -2,14 +2,16 @@ import widgets/shortcuts { Command }
 import widgets/tooltips
 import ./state/planner
 import ./views/book_panel { BookPanel, Totals }
+import ./views/printing { Printout }
 import ./views/reader { Reader }
 import ./views/top_bar { TopBar }
 
-type Shortcut = undo | redo
+type Shortcut = undo | redo | print
 
 const commands = [
   Command { id: Shortcut.undo, label: "Undo", keys: "mod+z" },
   Command { id: Shortcut.redo, label: "Redo", keys: "mod+shift+z" },
+  Command { id: Shortcut.print, label: "Print", keys: "mod+p" },
 ]
 
 var listener = shortcuts.Listener()
@@ -18,6 +20,7 @@ fn run(shortcut: Shortcut) {
   match shortcut {
     :undo => planner.go_back()
     :redo => planner.go_forward()
+    :print => printing.ask()
   }
 }
 
@@ -26,6 +29,8 @@ view Page() {
 
   <div
     class="paper-{@plan.paper.name} ink-{@plan.ink.name} face-{@plan.typeface.name}"
+    style.--page-width={@plan.paper.width}
+    style.--page-height={@plan.paper.height}
     on.keydown={if @listener.press(event, commands) is some(shortcut) { run(shortcut) }}
   >
     <div class="studio">
@@ -34,6 +39,7 @@ view Page() {
       <main class="stage"><Reader/></main>
       <tooltips.Tooltips/>
     </div>
+    <Printout/>
   </div>
 }
 

@@ -1,5 +1,6 @@
 import icons { Icon }
 import ../state/planner
+import ./printing { PrintButton }
 
 pub view TopBar() {
   <header class="top-bar">
@@ -22,5 +23,6 @@ pub view TopBar() {
     >
       <Icon name={icons.redo_2}/>
     </button>
+    <PrintButton/>
   </header>
 }
