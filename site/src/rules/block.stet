@@ -23,7 +23,18 @@ pub table Kind      | title: Str       | min_width: Int | min_height: Int {
 // The blocks that carry the dates and the page references, which a layout can't do without.
 pub fn Kind.is_required(self) -> Bool { self is :calendar | :day(_) }
 
-pub fn Kind.has_label(self) -> Bool { self is :hours | :habits | :agenda | :notes }
+// The label that a new block has. The kinds that print their own captions have none.
+pub fn Kind.usual_label(self) -> Text {
+  match self {
+    :hours => "Schedule"
+    :habits => "Habits"
+    :agenda => "Entries"
+    :notes => "Notes"
+    :heading | :calendar | :day(_) | :small_month => ""
+  }
+}
+
+pub fn Kind.has_label(self) -> Bool { not @usual_label().is_empty() }
 
 // A weekly layout takes no block that would print its dates a second time.
 pub table allows(section: Section, kind: Kind) -> Bool {

@@ -36,3 +36,9 @@ pub fn Frame.overlaps(self, other: Frame) -> Bool {
 
   @left < other.right and other.left < @right and @top < other.bottom and other.top < @bottom
 }
+
+pub fn Frame.area_shared_with(self, other: Frame) -> Int {
+  width = min(@right, other.right) - max(@left, other.left)
+  height = min(@bottom, other.bottom) - max(@top, other.top)
+  max(width, 0) * max(height, 0)
+}

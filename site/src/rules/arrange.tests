@@ -1,0 +1,36 @@
+import ./templates { templates }
+
+fn notes(frames: [Frame]) -> Layout {
+  Layout.of(:daily, false, frames.map(frame => Block { kind: :notes, frame }))
+}
+
+fn frames(of: Layout) -> List<Frame> { of.blocks.map(it => it.frame) }
+
+test "a block stops at the edge of the page" {
+  alone = notes([Frame(2, 2, 4, 4)])
+  expect frames(dragged(alone, 0, :body, 1, 2)) == [Frame(3, 4, 4, 4)]
+  expect frames(dragged(alone, 0, :body, 50, -50)) == [Frame(8, 0, 4, 4)]
+  expect frames(dragged(alone, 0, :bottom_left, -50, 50)) == [Frame(0, 2, 6, 16)]
+  expect frames(dragged(alone, 0, :top_right, 1, 1)) == [Frame(2, 3, 5, 3)]
+  expect dragged(alone, 0, :top_left, each(3, 4, 9), 0) fails Refusal.too_small
+}
+
+test "a growing block shrinks its neighbor, but never swallows it" {
+  pair = notes([Frame(0, 0, 12, 6), Frame(0, 6, 12, 12)])
+  expect frames(dragged(pair, 0, :bottom_right, 0, 10))
+    == [Frame(0, 0, 12, 16), Frame(0, 16, 12, 2)]
+  expect dragged(pair, 0, :bottom_right, 0, 11) fails Refusal.no_room
+}
+
+test "a block that's dropped on another changes places with it, but a nudge doesn't" {
+  pair = notes([Frame(0, 0, 12, 6), Frame(0, 6, 12, 2)])
+  expect frames(dragged(pair, 0, :body, 0, 6)) == [Frame(0, 6, 12, 2), Frame(0, 0, 12, 6)]
+  expect dragged(pair, 0, :body, 0, 1) fails Refusal.no_room
+}
+
+test "a new block takes the largest gap, or else half of a notes area" {
+  expect frames(with_new(notes([Frame(0, 4, 12, 4)]), :hours))[1] == Frame(0, 8, 12, 10)
+  expect frames(with_new(notes([Frame(0, 0, 12, 18)]), :hours))
+    == [Frame(0, 0, 12, 9), Frame(0, 9, 12, 9)]
+  expect with_new(templates(:weekly)[0].layout, :small_month) fails Refusal.no_room
+}
