@@ -31,11 +31,13 @@
 .top-bar h1 svg { color: var(--primary-text); }
 
 .tools { grid-area: tools; display: flex; flex-direction: column; width: 22.5rem; border-right: 1px solid var(--border); }
+.tools [role="tablist"] { flex: none; margin: 0; padding: 0.25rem 1.25rem 0; }
+.tools [role="tab"] { flex: 1; justify-content: center; }
 .panel { flex: 1; min-height: 0; margin: 0; padding: 0 1.25rem; overflow-y: auto; }
 .panel section { display: grid; grid-template-columns: minmax(0, 1fr); gap: 0.75rem; padding-block: 1rem; }
 .panel section + section { border-top: 1px solid var(--border); }
 .panel :is(h2, p) { margin: 0; }
-.panel h2 { font-size: 1.15rem; }
+.panel h2 { font-size: 1rem; overflow-wrap: anywhere; }
 .pair { display: grid; grid-template-columns: repeat(2, minmax(0, 1fr)); gap: 0.75rem; }
 .chips { display: flex; flex-wrap: wrap; gap: 0.4rem; }
 .chips [aria-pressed="true"] { background: var(--ink); color: white; }

@@ -1,10 +1,19 @@
 import widgets/shortcuts { Command }
+import widgets/tabs
+import widgets/toasts
 import widgets/tooltips
 import ./state/planner
 import ./views/book_panel { BookPanel, Totals }
+import ./views/designer { Designer }
+import ./views/layout_panel { LayoutPanel }
 import ./views/printing { Printout }
 import ./views/reader { Reader }
 import ./views/top_bar { TopBar }
+
+table Tool | title: Str {
+  book     | "Book"
+  layouts  | "Layouts"
+}
 
 type Shortcut = undo | redo | print
 
@@ -14,6 +23,7 @@ const commands = [
   Command { id: Shortcut.print, label: "Print", keys: "mod+p" },
 ]
 
+var tool = Tool.book
 var listener = shortcuts.Listener()
 
 fn run(shortcut: Shortcut) {
@@ -36,7 +46,10 @@ view Page() {
     <div class="studio">
       <TopBar/>
       <Tools/>
-      <main class="stage"><Reader/></main>
+      <main class="stage">
+        if @tool == :layouts { <Designer/> } else { <Reader/> }
+      </main>
+      <toasts.ToastList/>
       <tooltips.Tooltips/>
     </div>
     <Printout/>
@@ -45,14 +58,26 @@ view Page() {
 
 view Tools() {
   <aside class="tools">
-    <div class="panel">
+    <tabs.Tabs
+      id="tools"
+      aria-label="Tools"
+      items={Tool.all}
+      selected={@tool}
+      on.select={@tool = value}
+    >
+      view label(item) { {item.title} }
+    </tabs.Tabs>
+    <tabs.Panel id="tools" class="panel">
       if planner.is_unreadable {
         <p class="alert warning">
           "The planner saved here couldn't be read, so this is a new one."
         </p>
       }
-      <BookPanel/>
-    </div>
+      match @tool {
+        :book => <BookPanel/>
+        :layouts => <LayoutPanel/>
+      }
+    </tabs.Panel>
     <Totals/>
   </aside>
 }

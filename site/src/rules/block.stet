@@ -1,6 +1,6 @@
 // The blocks that layouts are made of.
 import ./book { Part }
-import ./calendar { DateRange, Day, Month, Place }
+import ./calendar { DateRange, Day, Month, Place, Weekday }
 import ./frame { Frame, page_columns }
 
 pub table Section | title: Str {
@@ -95,4 +95,11 @@ pub fn Block.is_on(self, part: Part) -> Bool {
 pub fn Block.date_in(self, week: Int, range: DateRange) -> Day? {
   :day(place) = @kind else return none
   if range.first - place <= week <= range.last - place { week + place } else { none }
+}
+
+// What the designer calls a block, such as "Tuesday" or "Notes: To do".
+pub fn Block.name(self, first_weekday: Weekday) -> Text {
+  if @kind is :day(place) { return Weekday.all[(Int(first_weekday) + place) % 7].title }
+  label = @options.label.trim()
+  if label.is_empty() or label == @kind.title { @kind.title } else { "{@kind.title}: {label}" }
 }

@@ -20,6 +20,7 @@ pub table Refusal | message: Str {
   too_small       | "That block can't be any smaller."
   across_fold     | "Only the calendar can cross the fold."
   no_room         | "There's no room for that. Shrink or remove another block first."
+  second_page     | "Move the dates onto the first page, or choose a one-page template."
   required        | "The calendar and the seven days have to stay, since they carry the dates."
 }
 
@@ -73,7 +74,12 @@ pub fn Layout.without(self, index: Size) -> Layout {
 
 // Going back to one page drops the blocks on the second.
 pub fn Layout.with_spread(self, is_spread: Bool) -> Layout {
-  Layout.of(@section, is_spread, @blocks.filter(block => block.frame.right <= columns(is_spread)))
+  edge = columns(is_spread)
+  if @blocks.any(block => block.kind.is_required() and block.frame.right > edge) {
+    fail Refusal.second_page
+  }
+
+  Layout.of(@section, is_spread, @blocks.filter(block => block.frame.right <= edge))
 }
 
 // The seven days share their options, so that one choice changes the whole week.

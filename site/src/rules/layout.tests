@@ -24,7 +24,7 @@ test "a block has to fit on one of the layout's pages" {
 test "a week can't lose a day, or a month its calendar" {
   week = templates(:weekly)[0].layout
   expect week.without(each(0..7)) fails Refusal.required
-  expect week.with_spread(false) fails Refusal.required
+  expect week.with_spread(false) fails Refusal.second_page
   expect week.without(7).blocks.size == 11
   expect templates(:monthly)[0].layout.without(1) fails Refusal.required
 }

@@ -104,12 +104,14 @@ pub view Printout() {
   <div class="printout as-{@format.name}">
     match @format {
       :pages => for number in 1..=reading.page_count {
-        <div class="printed-side" id="page-{number}"><Sheet number={number}/></div>
+        <div class="printed-side" id="page-{number}">
+          <Sheet plan={planner.current} book={planner.book} number={number}/>
+        </div>
       }
       :booklets => for side in booklet.sides(reading.page_count) key side.left {
         <div class="printed-side">
-          <Sheet number={side.left} has_links={false}/>
-          <Sheet number={side.right} has_links={false}/>
+          <Sheet plan={planner.current} book={planner.book} number={side.left} has_links={false}/>
+          <Sheet plan={planner.current} book={planner.book} number={side.right} has_links={false}/>
         </div>
       }
     }

@@ -2,10 +2,9 @@
 import icons { Icon }
 import extra/zoomable { Zoomable }
 import ../drawing/scene { Scene }
-import ../rules/book { is_left_page }
 import ../state/planner
 import ../state/reading
-import ./sheet { Sheet }
+import ./sheet { Leaf, Sheet }
 
 pub view Reader() {
   <div class="desk">
@@ -18,13 +17,14 @@ pub view Reader() {
     >
       <div class="opening">
         for number in reading.open_pages {
-          <div
-            class="leaf"
-            class.left={is_left_page(number)}
-            class.right={not is_left_page(number)}
-          >
-            <Sheet number={number} on.follow={reading.turn_to(value)}/>
-          </div>
+          <Leaf number={number}>
+            <Sheet
+              plan={planner.current}
+              book={planner.book}
+              number={number}
+              on.follow={reading.turn_to(value)}
+            />
+          </Leaf>
         }
       </div>
     </Zoomable>

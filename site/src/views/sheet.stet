@@ -2,12 +2,13 @@
 import ../drawing/pages { draw_page }
 import ../drawing/scene { Scene }
 import ../drawing/sketch { Label, Pen }
-import ../state/planner
+import ../rules/book { Book, is_left_page }
+import ../rules/plan { Plan }
 
 // Page references are links, which also work in a PDF, unless the page is only a thumbnail.
-pub view Sheet(number: Int, has_links: Bool = true, on.follow: Int) {
-  live paper = planner.current.paper
-  live drawn = draw_page(Scene { plan: planner.current, book: planner.book, number })
+pub view Sheet(plan: Plan, book: Book, number: Int, has_links: Bool = true, on.follow: Int) {
+  live paper = plan.paper
+  live drawn = draw_page(Scene { plan, book, number })
 
   <svg
     class="sheet"
@@ -47,4 +48,11 @@ view Lettering(label: Label) {
   >
     {label.text}
   </text>
+}
+
+// The paper under a sheet on the screen, shaded toward the spine.
+pub view Leaf(number: Int, children: view(), ...div) {
+  <div class="leaf" class.left={is_left_page(number)} class.right={not is_left_page(number)} ...>
+    children()
+  </div>
 }
