@@ -32,7 +32,7 @@ pub fn draw_calendar(edit sketch: Sketch, scene: Scene, frame: Frame, month: Mon
   if not is_continued {
     draw_week_references(
       edit sketch,
-      area.left_strip(reference_width).trim(top: header_height),
+      area.left_strip(min(reference_width, area.width)).trim(top: header_height),
       rows,
     )
     area = area.trim(left: reference_width)
@@ -76,16 +76,16 @@ fn draw_cell(edit sketch: Sketch, scene: Scene, cell: Area, month: Month, day: D
   inside = cell.trim(left: 1.2, top: 0.5, right: 0.8)
   top = inside.top_strip(date_height)
   is_own = month.has(day) and scene.plan.range.has(day)
-  sketch.write(
-    "{date_of(day).day}",
-    if is_own { :date } else { :outside },
-    top.left_strip(0.4 * top.width),
-  )
+  sketch.write("{date_of(day).day}", if is_own { :date } else { :outside }, top)
   if not is_own { return }
 
-  draw_reference(edit sketch, top.column(1, 2), scene.book.page_of(:day(day)))
-  titles = scene.plan.month_entries_on(day).map(entry => entry.title)
-  draw_entries(edit sketch, inside.trim(top: date_height), titles, 3.0)
+  var below = inside.trim(top: date_height)
+  if scene.book.page_of(:day(day)) is some(page) {
+    draw_reference(edit sketch, below.bottom_strip(3.5), page)
+    below = below.trim(bottom: 3.5)
+  }
+
+  draw_entries(edit sketch, below, scene.plan.month_entries_on(day).map(entry => entry.title), 3.0)
 }
 
 // Entries are circled, and so is a daily page's own day. If there's room, weeks have their pages.

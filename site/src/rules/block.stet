@@ -11,7 +11,7 @@ pub table Section | title: Str {
 
 pub table Kind      | title: Str       | min_width: Int | min_height: Int {
   heading           | "Heading"        | 3              | 2
-  calendar          | "Calendar"       | 8              | 7
+  calendar          | "Calendar"       | 8              | 8
   day(place: Place) | "Day"            | 3              | 2
   small_month       | "Small calendar" | 3              | 3
   hours             | "Hour ruler"     | 3              | 4

@@ -35,7 +35,7 @@ pub fn show(chosen: Section) { (@section, @selected) = (chosen, none) }
 pub fn select(index: Size?) { @selected = index }
 
 // Returns false, and says why, if the change would break one of the layout's rules.
-fn attempt(propose: fn() -> Layout fails Refusal, typed_in: Text? = none) -> ignorable Bool {
+pub fn attempt(propose: fn() -> Layout fails Refusal, typed_in: Text? = none) -> ignorable Bool {
   proposed = propose() catch refusal {
     explain(refusal)
     return false
@@ -73,4 +73,9 @@ pub fn remove(index: Size) {
 pub fn set_options(index: Size, options: Options, typed_in: Str? = none) {
   field = typed_in.map(name => "{@section.name} {index} {name}")
   attempt(() => @edited.with_options(index, options), typed_in: field)
+}
+
+pub fn nudge(index: Size, grip: arrange.Grip, across: Int, down: Int) {
+  @selected = index
+  attempt(() => arrange.dragged(@edited, index, grip, across, down))
 }
