@@ -5,6 +5,7 @@ import widgets/tooltips
 import ./state/planner
 import ./views/book_panel { BookPanel, Totals }
 import ./views/designer { Designer }
+import ./views/entry_panel { EntryPanel }
 import ./views/layout_panel { LayoutPanel }
 import ./views/printing { Printout }
 import ./views/reader { Reader }
@@ -13,6 +14,7 @@ import ./views/top_bar { TopBar }
 table Tool | title: Str {
   book     | "Book"
   layouts  | "Layouts"
+  entries  | "Entries"
 }
 
 type Shortcut = undo | redo | print
@@ -76,6 +78,7 @@ view Tools() {
       match @tool {
         :book => <BookPanel/>
         :layouts => <LayoutPanel/>
+        :entries => <EntryPanel/>
       }
     </tabs.Panel>
     <Totals/>

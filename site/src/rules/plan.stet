@@ -4,7 +4,7 @@ import time { Date }
 import ./block { Section }
 import ./book { Book, Subject }
 import ./calendar { DateRange, Day, Month, Weekday }
-import ./entry { Entry }
+import ./entry { Entry, Repeat }
 import ./layout { Layout }
 import ./outline { Outline, Straddle }
 import ./templates { templates }
@@ -127,4 +127,16 @@ pub fn Plan.entries_on(self, day: Day) -> List<Entry> {
 // The entries that a calendar shows, which leave out the small routines.
 pub fn Plan.month_entries_on(self, day: Day) -> List<Entry> {
   @entries_on(day).filter(it => it.is_on_months)
+}
+
+// Replaces `original`. If there's none, or another tab has changed it since, this adds an entry.
+pub fn Plan.put_entry(edit self, original: Entry?, title: Str, repeat: Repeat, is_on_months: Bool) {
+  if @entries.find_where(it => it == original) is some(index) {
+    @entries[index] = Entry { id: @entries[index].id, title, repeat, is_on_months }
+    return
+  }
+
+  var free = 1
+  while @entries.any(it => it.id == free) { free += 1 }
+  @entries.push(Entry { id: free, title, repeat, is_on_months })
 }

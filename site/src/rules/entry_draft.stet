@@ -1,0 +1,88 @@
+// An entry as its form holds it. The form has a field for each part of any repeat, so that trying
+// another pattern loses nothing that was filled in.
+import time { Date }
+import ./calendar { Month, PlannerDay, Weekday, date_of }
+import ./entry { Entry, Ordinal, Repeat, Weeks }
+
+pub table Pattern | title: Str {
+  once            | "Just once"
+  weekly          | "Every week"
+  every_few_weeks | "Every few weeks"
+  monthly_date    | "Monthly, on a date"
+  monthly_weekday | "Monthly, on a weekday"
+  yearly_date     | "Yearly, on a date"
+  yearly_weekday  | "Yearly, on a weekday"
+}
+
+pub data EntryDraft {
+  title: Text = "",
+  pattern: Pattern = :monthly_weekday,
+  start: Date?,
+  weeks: Weeks? = 2,
+  ordinal: Ordinal = :first,
+  weekday: Weekday = :monday,
+  month: time.Month = 1,
+  date: time.Day? = 1,
+  is_on_months: Bool = true,
+}
+
+pub fn EntryDraft.of(original: Entry, usual_start: Date) -> EntryDraft {
+  base = EntryDraft {
+    title: original.title,
+    start: usual_start,
+    is_on_months: original.is_on_months,
+  }
+
+  match original.repeat {
+    :once(day) => EntryDraft { ..base, pattern: :once, start: date_of(day) }
+    :weekly(weekday) => EntryDraft { ..base, pattern: :weekly, weekday }
+    :every_few_weeks(weeks, from) => EntryDraft {
+      ..base,
+      pattern: :every_few_weeks,
+      weeks,
+      start: date_of(from),
+    }
+    :monthly_date(date) => EntryDraft { ..base, pattern: :monthly_date, date }
+    :monthly_weekday(ordinal, weekday) => EntryDraft {
+      ..base,
+      pattern: :monthly_weekday,
+      ordinal,
+      weekday,
+    }
+    :yearly_date(month, date) => EntryDraft { ..base, pattern: :yearly_date, month, date }
+    :yearly_weekday(month, ordinal, weekday) => EntryDraft {
+      ..base,
+      pattern: :yearly_weekday,
+      month,
+      ordinal,
+      weekday,
+    }
+  }
+}
+
+// Returns none while a field that the pattern needs is blank, or names a date such as 31 April.
+pub fn EntryDraft.repeat(self) -> Repeat? {
+  match @pattern {
+    :once => :once(try @start_day())
+    :weekly => :weekly(@weekday)
+    :every_few_weeks => :every_few_weeks(try @weeks, try @start_day())
+    :monthly_date => :monthly_date(try @date)
+    :monthly_weekday => :monthly_weekday(@ordinal, @weekday)
+    :yearly_date => {
+      date = try @date
+      in_leap_year = Month { year: 2000, number: @month }
+      if date <= in_leap_year.length() { :yearly_date(@month, date) } else { none }
+    }
+    :yearly_weekday => :yearly_weekday(@month, @ordinal, @weekday)
+  }
+}
+
+fn EntryDraft.start_day(self) -> PlannerDay? { PlannerDay.of((try @start).day_number()) }
+
+test "opening an entry's form doesn't change how it repeats" (original: Entry, start: Date) {
+  if original.repeat is :yearly_date(month, date) and Date.of(2028, month, date) is none {
+    expect EntryDraft.of(original, start).repeat() is none
+  } else {
+    expect EntryDraft.of(original, start).repeat() == original.repeat
+  }
+}

@@ -1,0 +1,119 @@
+// The form for a new entry or an old one, which shows the dates that it will fall on.
+import widgets/dialog { AlertDialog }
+import ../rules/calendar { Weekday, date_of, date_text, month_name, weekday_of }
+import ../rules/entry { Entry, Ordinal, Repeat }
+import ../rules/entry_draft { EntryDraft, Pattern }
+import ../state/planner
+import ../state/reading
+
+const dates_shown = 3
+
+fn first_draft(original: Entry?) -> EntryDraft {
+  start = date_of(planner.current.range.first)
+  if original is some(it) { EntryDraft.of(it, start) } else { EntryDraft { start } }
+}
+
+pub view EntryDialog(original: Entry?, on.close) {
+  var draft = first_draft(original)
+
+  live heading = if original is none { "New entry" } else { "Edit entry" }
+
+  fn save() {
+    repeat = @draft.repeat() else return
+    planner.change(
+      plan => plan.put_entry(original, @draft.title.trim(), repeat, @draft.is_on_months)
+    )
+    reading.turn_to_first(repeat)
+    on.close()
+  }
+
+  <AlertDialog aria-label={@heading} on.close={on.close()}>
+    <form on.submit={save()}>
+      <h2>{@heading}</h2>
+      <label>
+        "Name" <input autofocus placeholder="Rent, choir, a birthday…" value={edit @draft.title}/>
+      </label>
+      <label>
+        "Repeats"
+        <select value={edit @draft.pattern}>
+          for pattern in Pattern.all { <option value={pattern.name}>{pattern.title}</option> }
+        </select>
+      </label>
+      <PatternFields draft={edit @draft}/>
+      <label>
+        <input type="checkbox" checked={edit @draft.is_on_months}/>"Show it on the calendars too"
+      </label>
+      <Preview repeat={@draft.repeat()}/>
+      <footer>
+        <button type="button" on.click={on.close()}>"Cancel"</button>
+        <button class="primary" disabled={@draft.title.is_blank() or @draft.repeat() is none}>
+          "Save entry"
+        </button>
+      </footer>
+    </form>
+  </AlertDialog>
+}
+
+view PatternFields(edit draft: EntryDraft) {
+  <div class="fields">
+    if @draft.pattern == :every_few_weeks {
+      <label>"Weeks apart" <input inputmode="numeric" value={edit @draft.weeks}/></label>
+    }
+    if @draft.pattern is :once | :every_few_weeks {
+      <label>
+        if @draft.pattern == :once { "Date" } else { "Starting on" }
+        <input type="date" value={edit @draft.start}/>
+      </label>
+    }
+    if @draft.pattern is :monthly_weekday | :yearly_weekday {
+      <label>
+        "Which"
+        <select value={edit @draft.ordinal}>
+          for ordinal in Ordinal.all { <option value={ordinal.name}>"The {ordinal.name}"</option> }
+        </select>
+      </label>
+    }
+    if @draft.pattern is :weekly | :monthly_weekday | :yearly_weekday {
+      <label>
+        "Weekday"
+        <select value={edit @draft.weekday}>
+          for weekday in Weekday.all { <option value={weekday.name}>{weekday.title}</option> }
+        </select>
+      </label>
+    }
+    if @draft.pattern is :monthly_date | :yearly_date {
+      <label>"Day of the month" <input inputmode="numeric" value={edit @draft.date}/></label>
+    }
+    if @draft.pattern is :yearly_date | :yearly_weekday {
+      <label>
+        "Month"
+        <select value={edit @draft.month}>
+          for number in 1..=12 { <option value="{number}">{month_name(number)}</option> }
+        </select>
+      </label>
+    }
+  </div>
+}
+
+view Preview(repeat: Repeat?) {
+  <div class="preview" role="status">
+    if repeat is some(chosen) {
+      days = chosen.days_in(planner.current.range)
+      first =
+        days[..min(days.size, dates_shown)].map(day => "{weekday_of(day).short()} {date_text(day)}")
+      if days.is_empty() {
+        <strong>"It doesn't fall on any of this book's dates."</strong>
+      } else {
+        <strong>"{days.size.with_noun("time", "times")} in this book"</strong>
+        <span>
+          {first.join(", ")} if days.size > dates_shown { "…" }
+        </span>
+      }
+      if chosen is :monthly_date(29..=31) | :yearly_date(2, 29) {
+        <small>"In a month that's too short, it goes on the last day."</small>
+      }
+    } else {
+      <strong>"Fill in a real date to see where it falls."</strong>
+    }
+  </div>
+}

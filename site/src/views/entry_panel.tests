@@ -1,0 +1,90 @@
+import test_tabs { BrowserTab, css, open_tab }
+
+with test_tabs
+
+fn open_entries() -> BrowserTab {
+  tab = open_tab("/")
+  tab.click("Entries")
+  tab
+}
+
+fn start_entry(tab: BrowserTab, name: Str, pattern: Str) {
+  tab.click("Add an entry")
+  tab.type("Name", name)
+  tab.type("Repeats", pattern)
+}
+
+fn names(tab: BrowserTab) -> List<Text> { tab.texts(css(".entry strong")) }
+
+test "a new entry shows its dates, and is printed on its week and its month" {
+  tab = open_entries()
+  start_entry(tab, " Choir ", "Monthly, on a weekday")
+  tab.type("Which", "The last")
+  tab.type("Weekday", "Wednesday")
+  expect tab.texts(css(".preview > *"))
+    == ["12 times in this book", "Wed 27 Jan 2027, Wed 24 Feb 2027, Wed 31 Mar 2027…"]
+  tab.click("Save entry")
+  expect tab.texts(css(".times")) == ["12 times", "12 times", "1 time", "52 times", "12 times"]
+  expect tab.texts(css(".text-date, .text-entry")).join(" ")
+    == "25 26 27 Choir 28 29 Payday 30 31 Water the plants"
+  tab.click("February 2027")
+  expect tab.texts(css(".text-date, .text-entry")).join(" ").contains("24 Choir")
+}
+
+test "an entry that's unnamed or impossible can't be saved, and Cancel forgets it" {
+  tab = open_entries()
+  start_entry(tab, "  ", "Yearly, on a date")
+  expect tab.is_disabled("Save entry")
+  tab.type("Name", "Leap")
+  tab.type("Month", "February")
+  for typed in ["30", "32", ""] {
+    tab.type("Day of the month", typed)
+    expect tab.is_disabled("Save entry")
+  }
+
+  tab.type("Day of the month", "29")
+  expect tab.has_text(css(".preview"), "Sun 28 Feb 2027")
+  tab.click("Cancel")
+  tab.click("Add an entry")
+  expect tab.value("Name") == ""
+  tab.press("escape")
+  expect names(tab).size == 4
+}
+
+test "editing changes an entry where it is" {
+  tab = open_entries()
+  tab.click("Edit Payday")
+  tab.type("Name", "Wages")
+  tab.click("Show it on the calendars too")
+  tab.click("Save entry")
+  expect names(tab) == ["Wages", "Book club", "New Year's Day", "Water the plants"]
+  expect tab.texts(css(".text-entry")) == ["Wages", "Water the plants"]
+  tab.click("March 2027")
+  expect tab.texts(css(".text-entry")) == ["Book club"]
+}
+
+test "an entry outside the range is kept, and says so" {
+  tab = open_entries()
+  start_entry(tab, "Eclipse", "Just once")
+  tab.type("Date", "2028-07-22")
+  tab.click("Save entry")
+  expect tab.texts(css(".times"))[4] == "Not in this book"
+}
+
+test "a day's entries are printed in the list's order" {
+  tab = open_entries()
+  start_entry(tab, "Swim", "Every few weeks")
+  tab.click("Save entry")
+  expect tab.texts(css(".text-entry"))[..2] == ["New Year's Day", "Swim"]
+  tab.drag("Turn to Swim", "Turn to Payday")
+  expect tab.texts(css(".text-entry"))[..2] == ["Swim", "New Year's Day"]
+}
+
+test "deleting every entry leaves the days blank, and Undo brings one back" {
+  tab = open_entries()
+  for name in names(tab) { tab.click("Delete {name}") }
+  expect tab.count(css(".text-entry")) == 0 and tab.has_text(css(".empty"), "no entries")
+  tab.click("Undo")
+  tab.click("Turn to Water the plants")
+  expect tab.texts(css(".text-entry, .text-folio")) == ["6", "Water the plants", "7"]
+}
