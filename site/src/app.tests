@@ -35,3 +35,12 @@ test "the first page lies alone on the right, and the last on the left" {
   tab.click("Next pages")
   expect tab.texts(css(".left .text-folio")) == ["136"] and tab.is_disabled("Next pages")
 }
+
+test "all the pages can be seen at once, and choosing some opens the book there" {
+  tab = open_tab("/")
+  tab.click("April 2027")
+  tab.click("All pages")
+  expect tab.texts(css(".miniature[aria-current=true] .text-title")) == ["April"]
+  tab.click("Open at 40–41")
+  expect tab.texts(css(".text-date")) == ["5", "6", "7", "8", "9", "10", "11"]
+}

@@ -14,7 +14,14 @@ pub live page_count = planner.book.pages.size
 pub live page = planner.book.page_of(@bookmark.subject) else min(@bookmark.page, @page_count)
 pub live opening = @page / 2
 pub live last_opening = @page_count / 2
-pub live open_pages = [2 * @opening, 2 * @opening + 1].filter(number => 1 <= number <= @page_count)
+pub live open_pages = pages_of(@opening)
+
+pub fn pages_of(index: Int) -> List<Int> {
+  [2 * index, 2 * index + 1].filter(number => 1 <= number <= @page_count)
+}
+
+// Such as "4–5".
+pub fn name_of(index: Int) -> Text { pages_of(index).map(number => "{number}").join("–") }
 
 pub fn turn_to(number: Int) {
   nearest = number.clamp(1, @page_count)

@@ -4,9 +4,17 @@ import extra/zoomable { Zoomable }
 import ../drawing/scene { Scene }
 import ../state/planner
 import ../state/reading
+import ./gallery { Gallery }
 import ./sheet { Leaf, Sheet }
 
+var shows_all = false
+
 pub view Reader() {
+  if @shows_all { <Gallery on.choose={@shows_all = false}/> } else { <OpenBook/> }
+  <PageControls/>
+}
+
+view OpenBook() {
   <div class="desk">
     <Zoomable
       label="The open book"
@@ -29,11 +37,10 @@ pub view Reader() {
       </div>
     </Zoomable>
   </div>
-  <PageControls/>
 }
 
 view PageControls() {
-  live numbers = reading.open_pages.map(number => "{number}").join("–")
+  live numbers = reading.name_of(reading.opening)
 
   <nav class="page-controls" aria-label="Pages">
     <div class="turning">
@@ -63,6 +70,7 @@ view PageControls() {
         <Icon name={icons.chevron_right}/>
       </button>
       <output class="place">"{@numbers} of {reading.page_count}"</output>
+      <button aria-label="All pages" aria-pressed={@shows_all} on.click={@shows_all = not @shows_all}><Icon name={icons.layout_grid}/><span class="wide-only">"All pages"</span></button>
     </div>
     <MonthButtons/>
   </nav>
