@@ -5,11 +5,13 @@ import ../rules/plan { Ink, Paper, Typeface }
 import ../state/planner { change }
 import ../state/reading
 import ./dates_form { DatesForm }
+import ./design_files { DesignFiles }
 
 pub view BookPanel() {
   <section><h2>"Dates"</h2><DatesForm/><WeekChoices/></section>
   <section><h2>"Pages"</h2><PageChoices/></section>
   <section><h2>"Look"</h2><LookChoices/></section>
+  <section><h2>"Saved in this browser"</h2><DesignFiles/></section>
 }
 
 view WeekChoices() {
