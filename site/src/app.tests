@@ -44,3 +44,20 @@ test "all the pages can be seen at once, and choosing some opens the book there"
   tab.click("Open at 40–41")
   expect tab.texts(css(".text-date")) == ["5", "6", "7", "8", "9", "10", "11"]
 }
+
+test "each tool fits a phone's screen" {
+  tab = open_tab("/")
+  tab.resize(360, 740)
+  for name in ["Book", "Layouts", "Entries"] {
+    tab.click(name)
+    expect not tab.overflows_horizontally(css("html"))
+  }
+}
+
+test "clicking and typing at random breaks nothing" {
+  set_time_limit(3m)
+  tab = open_tab("/")
+  tab.click("3 months")
+  tab.click(each("Book", "Layouts", "Entries"))
+  tab.run_random_steps(40)
+}

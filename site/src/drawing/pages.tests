@@ -96,3 +96,12 @@ test "the overview has six months to a page" {
   expect drawn(plan, 3).texts(:caption) == ["AT A GLANCE", "MARCH"]
   expect drawn(plan, 3).texts(:reference) == ["p. 68", "p. 70"]
 }
+
+test "a one-day book at either end of the allowed years can be drawn" {
+  only = each("1900-01-01", "2999-12-31")
+  plan = Plan { ..starter(), range: range(only, only), first_weekday: :sunday, has_days: true }
+  dates = List.filled_by(plan.book().pages.size, i => drawn(plan, i + 1).texts(:date).size)
+
+  // The date is once on its month's calendar, and once on its week.
+  expect dates.size == 8 and dates.sum() == 2
+}
