@@ -19,10 +19,13 @@ pub view Gallery(on.choose) {
       first = row * openings_per_row
       <div class="shelf">
         for opening in first..=min(first + openings_per_row - 1, reading.last_opening) {
-          <Miniature opening={opening} on.choose={
-            reading.turn_to_opening(opening)
-            on.choose()
-          }/>
+          <Miniature
+            opening={opening}
+            on.choose={
+              reading.turn_to_opening(opening)
+              on.choose()
+            }
+          />
         }
       </div>
     }
@@ -30,9 +33,16 @@ pub view Gallery(on.choose) {
 }
 
 view Miniature(opening: Int, on.choose) {
-  <button class="plain miniature" aria-label="Open at {reading.name_of(opening)}" aria-current={opening == reading.opening} on.click={on.choose()}>
+  <button
+    class="plain miniature"
+    aria-label="Open at {reading.name_of(opening)}"
+    aria-current={opening == reading.opening}
+    on.click={on.choose()}
+  >
     for number in reading.pages_of(opening) {
-      <Leaf number={number}><Sheet plan={planner.current} book={planner.book} number={number} has_links={false}/></Leaf>
+      <Leaf number={number}>
+        <Sheet plan={planner.current} book={planner.book} number={number} has_links={false}/>
+      </Leaf>
     }
     <small>{reading.name_of(opening)}</small>
   </button>

@@ -1,6 +1,7 @@
 // The dialog that asks how to print, and the pages that go to the printer.
 import icons { Icon }
 import widgets/dialog { Dialog }
+import widgets/toasts
 import ../rules/booklet { pages_per_booklet, sheets_per_booklet }
 import ../state/planner
 import ../state/reading
@@ -19,7 +20,11 @@ pub fn ask() { @is_asking = true }
 action print() {
   skip if running
 
-  (@is_asking, @is_printing) = (false, true)
+  // Drawing a thick book holds the page up for seconds, so the notice gets time to show first.
+  @is_asking = false
+  toasts.show("Laying out {reading.page_count} pages…")
+  await sleep(300ms)
+  @is_printing = true
   await next_draw()
   Window.print()
 }

@@ -1,4 +1,4 @@
-import test_tabs { BrowserTab, css, open_tab, role }
+import test_tabs { BrowserTab, css, open_tab, role, wait }
 
 with test_tabs
 
@@ -9,6 +9,7 @@ fn printed(choice: Str) -> BrowserTab {
   tab.click("Print…")
   tab.click(role(:radio, choice))
   tab.click("Print or save as PDF")
+  wait(1s)
   tab.set_printing(true)
   tab
 }

@@ -70,7 +70,13 @@ view PageControls() {
         <Icon name={icons.chevron_right}/>
       </button>
       <output class="place">"{@numbers} of {reading.page_count}"</output>
-      <button aria-label="All pages" aria-pressed={@shows_all} on.click={@shows_all = not @shows_all}><Icon name={icons.layout_grid}/><span class="wide-only">"All pages"</span></button>
+      <button
+        aria-label="All pages"
+        aria-pressed={@shows_all}
+        on.click={@shows_all = not @shows_all}
+      >
+        <Icon name={icons.layout_grid}/><span class="wide-only">"All pages"</span>
+      </button>
     </div>
     <MonthButtons/>
   </nav>
