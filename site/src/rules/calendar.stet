@@ -29,6 +29,8 @@ pub fn Weekday.initial(self) -> Text { @title.first_bytes(1) }
 pub fn Weekday.is_weekend(self) -> Bool { self is :saturday | :sunday }
 
 pub fn weekday_of(day: Day) -> Weekday {
+  claim Int(result) + 1 == date_of(day).weekday()
+
   // Day 0 was a Thursday.
   Weekday.all[(day + 3).floor_mod(7)]
 }

@@ -42,7 +42,6 @@ pub proof fn every_date_appears_once(plan: Plan, day: PlannerDay) {
 pub proof fn months_point_to_the_true_page(plan: Plan, day: PlannerDay) {
   require plan.range.first <= day <= plan.range.last
 
-  // The date is on its week's first page if its block is, and otherwise on the facing page.
   spec book = plan.book()
   spec week = week_of(day, plan.first_weekday)
   claim any row in week_rows(book, month_of(day), plan.first_weekday) {
@@ -54,6 +53,7 @@ pub proof fn months_point_to_the_true_page(plan: Plan, day: PlannerDay) {
       }
   }
 
+  // The row is found by counting weeks from the month's first.
   spec rows = week_rows(book, month_of(day), plan.first_weekday)
   spec at = (week - week_of(month_of(day).first_day(), plan.first_weekday)) / 7
   prove 0 <= at < rows.size and rows[at].week == week and rows[at].page == book.page_of(:week(week))
