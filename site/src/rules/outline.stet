@@ -78,8 +78,6 @@ fn Outline.front_pages(self) -> Book {
   if @has_cover { book.add(:cover, is_spread: false) }
   if @has_overview {
     for sheet in 0..@range.months().size.ceil_div(months_per_overview) {
-      invariant @is_followed_by(book)
-
       book.add(:overview(sheet), is_spread: false)
     }
   }
@@ -96,11 +94,6 @@ fn Outline.add_week(self, edit book: Book, week: Int) {
 
   book.add(:week(week), @is_week_spread)
   for day in week..week + 7 {
-    invariant @is_followed_by(book) and book.has(:week(week))
-    invariant every subject: Subject {
-      if old book.has(subject) { book.has(subject) }
-    }
-
     if @has_days and @range.has(day) { book.add(:day(day), @is_day_spread) }
   }
 }
