@@ -16,7 +16,11 @@
 .ink-plum { --ink: #7d3c6e; }
 .ink-graphite { --ink: #444444; }
 .face-serif { --display-font: var(--font-heading); --display-weight: 400; }
-.face-sans { --display-font: Helvetica, Arial, "Liberation Sans", sans-serif; --display-weight: 700; }
+
+.face-sans {
+  --display-font: Helvetica, Arial, "Liberation Sans", sans-serif;
+  --display-weight: 700;
+}
 
 .studio {
   --page-ratio: calc(var(--page-width) / var(--page-height));
@@ -26,15 +30,45 @@
   height: 100dvh;
 }
 
-.top-bar { grid-area: bar; display: flex; gap: 0.25rem; align-items: center; padding: 0.6rem 1.25rem; border-bottom: 1px solid var(--border); }
-.top-bar h1 { display: flex; gap: 0.5rem; align-items: center; margin: 0 auto 0 0; font-size: 1.35rem; white-space: nowrap; }
+.top-bar {
+  grid-area: bar;
+  display: flex;
+  gap: 0.25rem;
+  align-items: center;
+  padding: 0.6rem 1.25rem;
+  border-bottom: 1px solid var(--border);
+}
+
+.top-bar h1 {
+  display: flex;
+  gap: 0.5rem;
+  align-items: center;
+  margin: 0 auto 0 0;
+  font-size: 1.35rem;
+  white-space: nowrap;
+}
+
 .top-bar h1 svg { color: var(--primary-text); }
 
-.tools { grid-area: tools; display: flex; flex-direction: column; width: 22.5rem; border-right: 1px solid var(--border); }
+.tools {
+  grid-area: tools;
+  display: flex;
+  flex-direction: column;
+  width: 22.5rem;
+  border-right: 1px solid var(--border);
+}
+
 .tools [role="tablist"] { flex: none; margin: 0; padding: 0.25rem 1.25rem 0; }
 .tools [role="tab"] { flex: 1; justify-content: center; }
 .panel { flex: 1; min-height: 0; margin: 0; padding: 0 1.25rem; overflow-y: auto; }
-.panel section { display: grid; grid-template-columns: minmax(0, 1fr); gap: 0.75rem; padding-block: 1rem; }
+
+.panel section {
+  display: grid;
+  grid-template-columns: minmax(0, 1fr);
+  gap: 0.75rem;
+  padding-block: 1rem;
+}
+
 .panel section + section { border-top: 1px solid var(--border); }
 .panel :is(h2, p) { margin: 0; }
 .panel h2 { font-size: 1rem; overflow-wrap: anywhere; }
@@ -56,10 +90,19 @@
   padding-bottom: 1.75rem;
 }
 
-.leaf { position: relative; background: white; box-shadow: 0 1px 2px #0003, 0 14px 24px -12px #0006; }
+.leaf {
+  position: relative;
+  background: white;
+  box-shadow: 0 1px 2px #0003, 0 14px 24px -12px #0006;
+}
+
 .leaf.right { grid-column: 2; }
 .leaf::after { content: ""; position: absolute; inset: 0; pointer-events: none; }
-.leaf.left::after { background: linear-gradient(to left, #4a35202e, #4a35200a 2.5%, transparent 8%); }
+
+.leaf.left::after {
+  background: linear-gradient(to left, #4a35202e, #4a35200a 2.5%, transparent 8%);
+}
+
 .leaf.right::after { background: linear-gradient(to right, #4a352020, transparent 5%); }
 
 @media (width < 56rem) {

@@ -2,7 +2,18 @@
 .segmented button { flex: 1; }
 
 .templates { display: grid; grid-template-columns: repeat(3, minmax(0, 1fr)); gap: 0.4rem; }
-.templates button { display: grid; gap: 0.35rem; justify-items: center; padding: 0.55rem 0 0.35rem; border: 2px solid transparent; border-radius: var(--radius); background: var(--desk); font-size: 0.78rem; }
+
+.templates button {
+  display: grid;
+  gap: 0.35rem;
+  justify-items: center;
+  padding: 0.55rem 0 0.35rem;
+  border: 2px solid transparent;
+  border-radius: var(--radius);
+  background: var(--desk);
+  font-size: 0.78rem;
+}
+
 .templates [aria-pressed="true"] { border-color: var(--primary-text); }
 
 .templates svg { width: auto; height: 3.6rem; background: white; box-shadow: 0 1px 2px #0004; }

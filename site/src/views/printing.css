@@ -1,4 +1,10 @@
-.choice { padding: 0.75rem; border: 1px solid var(--border); border-radius: var(--radius); cursor: pointer; }
+.choice {
+  padding: 0.75rem;
+  border: 1px solid var(--border);
+  border-radius: var(--radius);
+  cursor: pointer;
+}
+
 .choice:has(:checked) { border-color: var(--primary-text); }
 .choice span { display: grid; gap: 0.15rem; }
 .choice small, ol { color: var(--muted-foreground); }

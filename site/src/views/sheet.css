@@ -18,12 +18,24 @@
 
 path { fill: none; stroke: var(--pale); stroke-width: 0.15; }
 .pen-dotted { stroke-dasharray: 0.4 0.9; }
-.pen-dots { stroke: #aaa49d; stroke-width: 0.45; stroke-linecap: round; stroke-dasharray: 0.001 4.999; }
+
+.pen-dots {
+  stroke: #aaa49d;
+  stroke-width: 0.45;
+  stroke-linecap: round;
+  stroke-dasharray: 0.001 4.999;
+}
+
 .pen-rule { stroke: var(--black); stroke-width: 0.22; }
 .pen-accent { stroke: var(--ink); stroke-width: 0.3; }
 
 text { fill: var(--black); }
-.text-year, .text-title, .text-subtitle, .text-date, .text-folio { font-family: var(--display-font); font-variant-numeric: lining-nums; }
+
+.text-year, .text-title, .text-subtitle, .text-date, .text-folio {
+  font-family: var(--display-font);
+  font-variant-numeric: lining-nums;
+}
+
 .text-year, .text-title { font-weight: var(--display-weight); }
 .text-year { fill: var(--ink); }
 .text-caption, .text-tab { fill: var(--ink); font-weight: 700; }
