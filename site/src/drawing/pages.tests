@@ -105,3 +105,30 @@ test "a one-day book at either end of the allowed years can be drawn" {
   // The date is once on its month's calendar, and once on its week.
   expect dates.size == 8 and dates.sum() == 2
 }
+
+test "a calendar's days point to their own daily pages" {
+  plan = Plan { ..starter(), range: range("2027-01-28", "2027-01-30"), has_days: true }
+  expect drawn(plan, 5).labels.filter(it => it.style is :date | :reference).map(it => it.text)
+    == ["29", "p. 9", "30", "p. 10"]
+}
+
+test "a week that straddles two years names both" {
+  plan = Plan { ..starter(), range: range("2027-12-31", "2028-01-01") }
+  expect drawn(plan, 6).texts(:title) == ["December 2027 – January 2028"]
+  expect drawn(plan, 6).texts(:reference) == ["December p. 4", "January p. 8"]
+}
+
+// Where the first label of a style is, in whole millimeters.
+fn position(number: Int, style: Style) -> (F64, F64) {
+  labels = drawn(starter(), number).labels
+  label = labels.first_where(it => it.style == style) else panic("none")
+  (label.x().floor(), label.baseline().floor())
+}
+
+test "page numbers and tabs are at the outer edges, and the wider margin is at the spine" {
+  expect position(4, :folio).0 == 11.0 and position(5, :folio).0 == 136.0
+  expect position(4, :tab).0 == 5.0 and position(5, :tab).0 == 142.0
+
+  // February's tab is below January's.
+  expect position(16, :tab).1 > position(4, :tab).1
+}

@@ -70,3 +70,11 @@ test "a block's options reach the page" {
   tab.type("Ruling", "Hours")
   expect tab.count(css(".text-quiet", text: "07")) == 7 and not tab.is_visible("Remove block")
 }
+
+test "the day blocks are named from the first weekday" {
+  tab = open_tab("/")
+  tab.type("Weeks start on", "Saturday")
+  tab.click("Layouts")
+  expect tab.name_of(css("#block-0")) == "Saturday block"
+  expect tab.name_of(css("#block-6")) == "Friday block"
+}
