@@ -109,7 +109,12 @@ pub fn DateRange.between(from: Date, to: Date) -> DateRange {
 
 pub fn DateRange.has(self, day: Int) -> Bool { @first <= day <= @last }
 pub fn DateRange.length(self) -> Size { @last - @first + 1 }
-pub fn DateRange.days(self) -> List<Int> { List.filled_by(@length(), offset => @first + offset) }
+
+pub fn DateRange.days(self) -> List<Int> {
+  claim result == range_list(@first, @last + 1)
+
+  List.filled_by(@length(), offset => @first + offset)
+}
 
 pub fn DateRange.months(self) -> List<Month> {
   var months = List<Month>(), month = month_of(@first)

@@ -1,7 +1,7 @@
 // Entries that are printed on the days they fall on, and the ways that they can repeat.
 import time
 import ./calendar {
-  DateRange, Day, Month, PlannerDay, Weekday, date_text, month_name, month_of, weekday_of,
+  DateRange, Day, Month, PlannerDay, Weekday, date_of, date_text, month_name, month_of, weekday_of,
 }
 
 pub type Ordinal = first | second | third | fourth | last
@@ -38,7 +38,40 @@ fn nth_day(month: Month, date: time.Day) -> Int {
   month.first_day() + min(date, month.length()) - 1
 }
 
+// What each repeat means, as someone would read it off a wall calendar.
+pub spec fn Repeat.is_due(self, day: Day) -> Bool {
+  opaque
+
+  date = date_of(day)
+  match self {
+    :once(only) => day == only
+    :weekly(weekday) => date.weekday() == Int(weekday) + 1
+    :every_few_weeks(weeks, from) => any turns in 0..=day - from { day == from + 7 * weeks * turns }
+    :monthly_date(wanted) => is_on_date(date, wanted)
+    :monthly_weekday(ordinal, weekday) => is_on_weekday(date, ordinal, weekday)
+    :yearly_date(month, wanted) => date.month == month and is_on_date(date, wanted)
+    :yearly_weekday(month, ordinal, weekday) =>
+      date.month == month and is_on_weekday(date, ordinal, weekday)
+  }
+}
+
+spec fn is_on_date(date: time.Date, wanted: time.Day) -> Bool {
+  date.day == wanted or date.day == time.days_in_month(date.year, date.month) and date.day < wanted
+}
+
+spec fn is_on_weekday(date: time.Date, ordinal: Ordinal, weekday: Weekday) -> Bool {
+  date.weekday() == Int(weekday) + 1 and match ordinal {
+    :first => 1 <= date.day <= 7
+    :second => 8 <= date.day <= 14
+    :third => 15 <= date.day <= 21
+    :fourth => 22 <= date.day <= 28
+    :last => date.day + 7 > time.days_in_month(date.year, date.month)
+  }
+}
+
 pub fn Repeat.falls_on(self, day: Day) -> Bool {
+  claim result == @is_due(day)
+
   month = month_of(day)
   match self {
     :once(only) => day == only
@@ -53,6 +86,8 @@ pub fn Repeat.falls_on(self, day: Day) -> Bool {
 }
 
 pub fn Repeat.days_in(self, range: DateRange) -> List<Int> {
+  claim result == range.days().filter(day => @is_due(day))
+
   range.days().filter(day => @falls_on(day))
 }
 

@@ -33,6 +33,16 @@ test "every few weeks counts from its first day, inside the range or before it" 
   expect dates(repeat, "2027-01-25", "2027-02-15") == "2027-02-02"
 }
 
+test "every few weeks keeps its own gap, from one week to 52" {
+  from = day("2027-01-19")
+  expect dates(:every_few_weeks(1, from), "2027-01-01", "2027-02-02")
+    == "2027-01-19 2027-01-26 2027-02-02"
+  expect dates(:every_few_weeks(3, from), "2026-12-01", "2027-03-22")
+    == "2027-01-19 2027-02-09 2027-03-02"
+  expect dates(:every_few_weeks(52, from), "2027-01-01", "2029-12-31")
+    == "2027-01-19 2028-01-18 2029-01-16"
+}
+
 test "weekly and single entries" {
   expect dates(:weekly(:sunday), "2027-01-01", "2027-01-16") == "2027-01-03 2027-01-10"
   expect dates(:once(day("2027-06-05")), "2027-01-01", "2028-12-31") == "2027-06-05"
@@ -42,3 +52,16 @@ test "weekly and single entries" {
 expect Repeat.monthly_weekday(:last, :friday).description() == "The last Friday of each month"
 expect Repeat.monthly_date(22).description() == "The 22nd of each month"
 expect Repeat.monthly_date(12).description() == "The 12th of each month"
+
+test "each repeat says what it is" {
+  from = day("2027-01-19")
+  expect Repeat.once(from).description() == "Once, on 19 Jan 2027"
+  expect Repeat.weekly(:sunday).description() == "Every Sunday"
+  expect Repeat.every_few_weeks(1, from).description() == "Every week from 19 Jan 2027"
+  expect Repeat.every_few_weeks(3, from).description() == "Every 3 weeks from 19 Jan 2027"
+  expect Repeat.yearly_date(2, 9).description() == "Every 9 February"
+  expect Repeat.yearly_weekday(11, :fourth, :thursday).description()
+    == "The fourth Thursday of November"
+  expect [1, 2, 3, 4, 11, 13, 21, 23, 31].map(date => "{date}{suffix(date)}").join(" ")
+    == "1st 2nd 3rd 4th 11th 13th 21st 23rd 31st"
+}

@@ -121,11 +121,18 @@ pub fn Plan.outline(self) -> Outline {
 pub fn Plan.book(self) -> Book { @outline().bind() }
 
 pub fn Plan.entries_on(self, day: Day) -> List<Entry> {
+  claim result
+    == @entries.filter(it => @range.first <= day <= @range.last and it.repeat.is_due(day))
+
   @entries.filter(it => @range.has(day) and it.repeat.falls_on(day))
 }
 
 // The entries that a calendar shows, which leave out the small routines.
 pub fn Plan.month_entries_on(self, day: Day) -> List<Entry> {
+  claim every it: Entry {
+    result.has(it) == (it.is_on_months and @entries_on(day).has(it))
+  }
+
   @entries_on(day).filter(it => it.is_on_months)
 }
 

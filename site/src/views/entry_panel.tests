@@ -31,6 +31,25 @@ test "a new entry shows its dates, and is printed on its week and its month" {
   expect tab.texts(css(".text-date, .text-entry")).join(" ").contains("24 Choir")
 }
 
+test "each pattern takes its dates from the form's own fields" {
+  tab = open_entries()
+  start_entry(tab, "Bins", "Every few weeks")
+  tab.type("Weeks apart", "3")
+  tab.type("Starting on", "2027-11-16")
+  expect tab.texts(css(".preview span")) == ["Tue 16 Nov 2027, Tue 7 Dec 2027, Tue 28 Dec 2027"]
+  tab.type("Repeats", "Every week")
+  tab.type("Weekday", "Thursday")
+  expect tab.texts(css(".preview span")) == ["Thu 7 Jan 2027, Thu 14 Jan 2027, Thu 21 Jan 2027…"]
+  tab.type("Repeats", "Monthly, on a date")
+  tab.type("Day of the month", "30")
+  expect tab.texts(css(".preview span")) == ["Sat 30 Jan 2027, Sun 28 Feb 2027, Tue 30 Mar 2027…"]
+  tab.type("Repeats", "Yearly, on a weekday")
+  tab.type("Which", "The third")
+  tab.type("Weekday", "Sunday")
+  tab.type("Month", "December")
+  expect tab.texts(css(".preview span")) == ["Sun 19 Dec 2027"]
+}
+
 test "an entry that's unnamed or impossible can't be saved, and Cancel forgets it" {
   tab = open_entries()
   start_entry(tab, "  ", "Yearly, on a date")
