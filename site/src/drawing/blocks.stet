@@ -1,14 +1,31 @@
 // Fills a layout's block with what it holds on one page.
 import ../rules/block { Block, Options }
-import ../rules/calendar { Month, date_of, month_of, week_number, weekday_of }
+import ../rules/calendar { DateRange, Month, date_of, month_of, week_number, weekday_of }
 import ./area { Area, steps_in }
-import ./calendars { draw_calendar, draw_reference, draw_small_month }
+import ./calendars { draw_calendar, draw_reference, draw_small_month, points_to_weeks }
 import ./lettering { at_most, shortened }
 import ./rulings { draw_caption, draw_entries, draw_hours, draw_ruling, lines_in }
 import ./scene { Scene }
 import ./sketch { Sketch, Style }
 
+// The day of the month that a block has to show in a week, or nothing if it has no date.
+pub spec fn date_shown(block: Block, week: Int, range: DateRange) -> [Text] {
+  if block.date_in(week, range) is some(day) { ["{date_of(day).day}"] } else { [] }
+}
+
 pub fn draw_block(edit sketch: Sketch, scene: Scene, block: Block) {
+  claim if scene.subject() is :month(own)
+      and block.kind == :calendar
+      and scene.has_start_of(block.frame) {
+    points_to_weeks(sketch, scene, own)
+  }
+
+  claim if scene.subject() is :week(week) and block.kind != :calendar {
+    sketch.texts(:date) == old sketch.texts(:date) + date_shown(block, week, scene.plan.range)
+  }
+
+  claim sketch.keeps(old sketch)
+
   options = block.options
   var area = scene.area_of(block.frame)
   if block.kind.has_label() { area = draw_caption(edit sketch, area, options.label) }
@@ -55,6 +72,12 @@ fn draw_heading(edit sketch: Sketch, scene: Scene, area: Area) {
 }
 
 fn draw_day(edit sketch: Sketch, scene: Scene, area: Area, block: Block, place: Int) {
+  claim if scene.subject() is :week(start) {
+    sketch.texts(:date) == old sketch.texts(:date) + date_shown(block, start, scene.plan.range)
+  }
+
+  claim sketch.keeps(old sketch)
+
   :week(week) = scene.subject() else panic("only a weekly layout has day blocks")
   (header, body) = (area.top_strip(6.0), area.trim(top: 6.0))
   weekday = weekday_of(week + place)
@@ -100,6 +123,8 @@ fn draw_agenda(edit sketch: Sketch, scene: Scene, area: Area) {
 
 // Each habit has a row, with a ring for each of the page's days. Spare rows are left to write in.
 fn draw_habits(edit sketch: Sketch, scene: Scene, area: Area, habits: Str) {
+  claim sketch.adds_no_date_to(old sketch)
+
   days = scene.days()
   header_height = if days.size > 1 { 4.5 } else { 0.0 }
   body = area.trim(top: header_height)

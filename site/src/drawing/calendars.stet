@@ -18,7 +18,17 @@ pub fn draw_reference(edit sketch: Sketch, area: Area, page: Int?, align: Align 
   }
 }
 
+// Whether a sketch gives the page of each of a month's weeks that the book has.
+pub spec fn points_to_weeks(sketch: Sketch, scene: Scene, month: Month) -> Bool {
+  every row in week_rows(scene.book, month, scene.plan.first_weekday) {
+    if row.page is some(page) { sketch.points_to(page) }
+  }
+}
+
 pub fn draw_calendar(edit sketch: Sketch, scene: Scene, frame: Frame, month: Month) {
+  claim if scene.has_start_of(frame) { points_to_weeks(sketch, scene, month) }
+  claim sketch.keeps(old sketch)
+
   rows = week_rows(scene.book, month, scene.plan.first_weekday)
   var area = scene.area_of(frame)
   is_continued = frame.crosses_fold() and scene.page().part == :second_half
@@ -55,6 +65,12 @@ fn days_before_fold(frame: Frame) -> Int {
 }
 
 fn draw_week_references(edit sketch: Sketch, area: Area, rows: [WeekRow]) {
+  claim every row in rows {
+    if row.page is some(page) { sketch.points_to(page) }
+  }
+
+  claim sketch.keeps(old sketch)
+
   for index, row in rows {
     cell = area.row(index, rows.size)
     sketch.underline(cell, :hairline)
@@ -69,6 +85,8 @@ fn draw_week_references(edit sketch: Sketch, area: Area, rows: [WeekRow]) {
 }
 
 fn draw_cell(edit sketch: Sketch, scene: Scene, cell: Area, month: Month, day: Day) {
+  claim sketch.keeps(old sketch)
+
   if weekday_of(day).is_weekend() { sketch.fill(cell, :wash) }
   sketch.underline(cell, :hairline)
   sketch.line_left_of(cell, :hairline)
@@ -90,6 +108,8 @@ fn draw_cell(edit sketch: Sketch, scene: Scene, cell: Area, month: Month, day: D
 
 // Entries are circled, and so is a daily page's own day. If there's room, weeks have their pages.
 pub fn draw_small_month(edit sketch: Sketch, scene: Scene, area: Area, month: Month) {
+  claim sketch.adds_no_date_to(old sketch)
+
   is_wide = area.width >= 45.0
   body =
     draw_caption(edit sketch, area, if area.width < 35.0 { month.short() } else { month.name() })

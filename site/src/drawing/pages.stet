@@ -1,16 +1,39 @@
 // Draws a whole page: its layout's blocks, and the footer and tabs around them.
-import ../rules/block { Options }
+import ../rules/block { Block, Options }
 import ../rules/book { Subject }
 import ../rules/calendar { Month, week_number, week_of }
 import ../rules/layout { Layout }
-import ./blocks { draw_block }
+import ./blocks { date_shown, draw_block }
+import ./calendars { points_to_weeks }
 import ./front_pages { draw_cover, draw_overview }
 import ./lettering { width_of }
 import ./rulings { draw_caption, draw_ruling }
 import ./scene { Scene }
 import ./sketch { Sketch, Style }
 
+spec fn dates_shown(scene: Scene, blocks: [Block], week: Int) -> [Text] {
+  blocks.flat_map(block => if block.is_on(scene.page().part) {
+    date_shown(block, week, scene.plan.range)
+  } else {
+    []
+  })
+}
+
 pub fn draw_page(scene: Scene) -> Sketch {
+  // A weekly page writes the dates of the blocks that are on it, each once, and no others.
+  claim if scene.subject() is :week(week) {
+    result.texts(:date) == dates_shown(scene, scene.plan.weekly.blocks, week)
+  }
+
+  // The page where a month's calendar starts points to each of its weeks.
+  claim if scene.subject() is :month(own) {
+    every block in scene.plan.monthly.blocks {
+      if block.kind == :calendar and scene.has_start_of(block.frame) {
+        points_to_weeks(result, scene, own)
+      }
+    }
+  }
+
   var sketch = Sketch {}
   match scene.subject() {
     :cover => draw_cover(edit sketch, scene)
@@ -33,6 +56,18 @@ pub fn draw_page(scene: Scene) -> Sketch {
 }
 
 fn draw_layout(edit sketch: Sketch, scene: Scene, layout: Layout) {
+  claim if scene.subject() is :month(month) {
+    every block in layout.blocks {
+      if block.kind == :calendar and scene.has_start_of(block.frame) {
+        points_to_weeks(sketch, scene, month)
+      }
+    }
+  }
+
+  claim if scene.subject() is :week(week) and layout.section == :weekly {
+    sketch.texts(:date) == old sketch.texts(:date) + dates_shown(scene, layout.blocks, week)
+  }
+
   for block in layout.blocks {
     if block.is_on(scene.page().part) { draw_block(edit sketch, scene, block) }
   }
@@ -56,6 +91,8 @@ fn related(scene: Scene) -> List<(Text, Subject)> {
 
 // The page's number goes in its outer corner, and its references run up to the inner one.
 fn draw_footer(edit sketch: Sketch, scene: Scene) {
+  claim sketch.adds_no_date_to(old sketch)
+
   footer = scene.body().trim(bottom: -7.5).bottom_strip(4.0)
   sketch.write("{scene.number}", :folio, footer, align: if scene.is_left() { :start } else { :end })
 
@@ -75,6 +112,8 @@ fn draw_footer(edit sketch: Sketch, scene: Scene) {
 // Tabs step down the outer edge, a month at a time. Their letters keep clear of the last four
 // millimeters, which most printers can't reach.
 fn draw_tab(edit sketch: Sketch, scene: Scene, month: Month) {
+  claim sketch.adds_no_date_to(old sketch)
+
   row = scene.sheet()
     .trim(top: 9.0, bottom: 14.0)
     .row(month.number - 1, 12)

@@ -50,6 +50,14 @@ test "a straddling week names both months, points to both, and has both tabs" {
   expect left.texts(:folio) == ["38"]
 }
 
+test "May's sixth row points to the week that it shares with June" {
+  (may, june) = (drawn(starter(), 48), drawn(starter(), 58))
+  expect may.texts(:title) == ["May"] and june.texts(:title) == ["June"]
+  expect may.texts(:reference)[..6] == ["p. 46", "p. 50", "p. 52", "p. 54", "p. 56", "p. 60"]
+  expect june.texts(:reference)[0] == "p. 60"
+  expect drawn(starter(), 60).texts(:date) == ["31", "1", "2"]
+}
+
 test "days before the range are undated, and have no habit rings" {
   left = drawn(starter(), 6)
   expect left.texts(:date).is_empty() and left.texts(:outside) == ["MONDAY", "TUESDAY", "WEDNESDAY"]

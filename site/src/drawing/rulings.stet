@@ -22,6 +22,8 @@ pub fn draw_caption(edit sketch: Sketch, area: Area, label: Str) -> Area {
 }
 
 pub fn draw_ruling(edit sketch: Sketch, area: Area, options: Options) {
+  claim sketch.adds_no_date_to(old sketch)
+
   match options.ruling {
     :lines => for line in lines_in(area) { sketch.underline(line, :hairline) }
     :checklist => draw_checklist(edit sketch, area)
@@ -73,6 +75,8 @@ fn draw_squares(edit sketch: Sketch, area: Area) {
 
 // A short ruler marks only every second or third hour, and a tall one adds the half hours.
 pub fn draw_hours(edit sketch: Sketch, area: Area, hours: Hours) {
+  claim sketch.adds_no_date_to(old sketch)
+
   count = hours.to - hours.from
   step = count.ceil_div(max(1, steps_in(area.height, 3.5)))
   rows = count.ceil_div(step)
@@ -87,6 +91,8 @@ pub fn draw_hours(edit sketch: Sketch, area: Area, hours: Hours) {
 
 // Writes entries' titles from the top of an area.
 pub fn draw_entries(edit sketch: Sketch, area: Area, titles: [Text], line_height: F64) {
+  claim sketch.adds_no_date_to(old sketch)
+
   lines = fitted(titles, Style.entry.size, area.width, max(1, steps_in(area.height, line_height)))
   for index, line in lines { sketch.write(line, :entry, area.line(index, line_height)) }
 }

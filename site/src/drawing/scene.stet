@@ -48,6 +48,11 @@ pub fn Scene.area_of(self, frame: Frame) -> Area {
   }.inset(block_padding)
 }
 
+// Whether a frame's left edge is on this page, and not on the one that faces it.
+pub spec fn Scene.has_start_of(self, frame: Frame) -> Bool {
+  (frame.left >= page_columns) == (@page().part == :second_half)
+}
+
 // The days that the page is about, whether or not they're in the range.
 pub fn Scene.days(self) -> List<Int> {
   match @subject() {
@@ -60,6 +65,10 @@ pub fn Scene.days(self) -> List<Int> {
 
 // The book's months that the page belongs to. A straddling week has two.
 pub fn Scene.months(self) -> List<Month> {
+  claim if @subject() is :month(own) {
+    every month in result { month == own }
+  }
+
   var months = List<Month>()
   for day in @days() {
     if @plan.range.has(day) and not months.has(month_of(day)) { months.push(month_of(day)) }

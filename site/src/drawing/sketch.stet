@@ -63,6 +63,16 @@ pub fn Sketch.write(
   size: F64? = none,
   link: Int? = none,
 ) {
+  claim @keeps(old self)
+  claim if style != :date { @texts(:date) == old @texts(:date) }
+  claim if style == :date and not text.is_empty() {
+    @texts(:date) == old @texts(:date) + [Text(text)]
+  }
+
+  claim if not text.is_empty() {
+    any label in @labels { label.link == link and label.text == text }
+  }
+
   if text.is_empty() { return }
   largest = min(area.width / width_of(text, style.spread), area.height)
   @labels.push(Label { text, style, area, align, size: min(size else style.size, largest), link })
@@ -70,6 +80,18 @@ pub fn Sketch.write(
 
 pub fn Sketch.texts(self, style: Style) -> List<Text> {
   @labels.filter(label => label.style == style).map(label => label.text)
+}
+
+// Whether "p. 12", say, is written somewhere as a link to page 12.
+pub spec fn Sketch.points_to(self, page: Int) -> Bool {
+  any label in @labels { label.link == page and label.text == "p. {page}" }
+}
+
+// Whether all that was written earlier is still there.
+pub spec fn Sketch.keeps(self, earlier: Sketch) -> Bool { earlier.labels.is_prefix_of(@labels) }
+
+pub spec fn Sketch.adds_no_date_to(self, earlier: Sketch) -> Bool {
+  @keeps(earlier) and @texts(:date) == earlier.texts(:date)
 }
 
 // All of one pen's strokes make one SVG path, which keeps a book of hundreds of pages light.

@@ -93,6 +93,10 @@ pub fn Block.is_on(self, part: Part) -> Bool {
 
 // Returns the date that this block prints in a week. A day outside the range is left undated.
 pub fn Block.date_in(self, week: Int, range: DateRange) -> Day? {
+  claim every day: Day {
+    (result == day) == (@kind is :day(it) and day == week + it and range.first <= day <= range.last)
+  }
+
   :day(place) = @kind else return none
   if range.first - place <= week <= range.last - place { week + place } else { none }
 }
