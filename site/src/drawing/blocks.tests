@@ -1,28 +1,12 @@
 // Tries layouts that nobody has looked at: templates after a run of random edits.
-import ../rules/arrange { Grip }
-import ../rules/block { Kind, Ruling, Section }
+import ../rules/block { Section }
 import ../rules/calendar { Weekday }
 import ../rules/frame { Frame }
 import ../rules/layout { Layout }
 import ../rules/plan { Paper, Plan, section_of }
 import ../rules/samples { date, range }
 import ../rules/templates { templates }
-
-type Step = Int where -12 <= it <= 12
-type Edit = drag(u8, Grip, Step, Step) | add(Kind) | remove(u8) | rule(u8, Ruling) | spread(Bool)
-
-fn edited(before: Layout, step: Edit) -> Layout {
-  count = before.blocks.size
-  match step {
-    :add(kind) => arrange.with_new(before, kind)
-    :spread(is_spread) => before.with_spread(is_spread)
-    _ if count == 0 => before
-    :drag(which, grip, across, down) => arrange.dragged(before, which % count, grip, across, down)
-    :remove(which) => before.without(which % count)
-    :rule(which, ruling) =>
-      before.with_options(which % count, Options { label: "A rather long label", ruling })
-  }
-}
+import ./designs { Edit, edited }
 
 fn contains(outer: Area, x: F64, y: F64) -> Bool {
   outer.x - 0.01 <= x <= outer.right() + 0.01 and outer.y - 0.01 <= y <= outer.bottom() + 0.01

@@ -65,6 +65,14 @@ test "days before the range are undated, and have no habit rings" {
   expect drawn(starter(), 7).texts(:entry) == ["New Year's Day", "Water the plants"]
 }
 
+test "a day that's ruled in hours has two lines for its entries" {
+  var plan = Plan { ..starter(), weekly: templates(:weekly)[1].layout }
+  plan.put_entry(none, "Gym", :weekly(:friday), true)
+  expect drawn(plan, 7).texts(:entry) == ["New Year's Day", "Gym", "Water the plants"]
+  plan.put_entry(none, "Rent", :monthly_date(1), true)
+  expect drawn(plan, 7).texts(:entry) == ["New Year's Day", "+2 more", "Water the plants"]
+}
+
 test "a daily page and its week point to each other" {
   plan = Plan { ..starter(), range: range("2027-01-28", "2027-01-30"), has_days: true }
   expect drawn(plan, 7).texts(:reference) == ["p. 8", "p. 9", "p. 10", "January p. 4"]

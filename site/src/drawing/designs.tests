@@ -1,0 +1,82 @@
+// Designs for tests to generate: any of the book's choices, and templates after a run of edits.
+import ../rules/arrange { Grip }
+import ../rules/block { Kind, Options, Ruling, Section }
+import ../rules/calendar { DateRange, Weekday }
+import ../rules/entry { Entry }
+import ../rules/layout { Layout }
+import ../rules/outline { Straddle }
+import ../rules/plan { Paper, Plan }
+import ../rules/samples { day }
+import ../rules/templates { templates }
+
+pub type Step = Int where -12 <= it <= 12
+
+pub type Edit =
+  | drag(u8, Grip, Step, Step)
+  | add(Kind)
+  | remove(u8)
+  | rule(u8, Ruling)
+  | spread(Bool)
+
+pub fn edited(before: Layout, step: Edit) -> Layout {
+  count = before.blocks.size
+  match step {
+    :add(kind) => arrange.with_new(before, kind)
+    :spread(is_spread) => before.with_spread(is_spread)
+    _ if count == 0 => before
+    :drag(which, grip, across, down) => arrange.dragged(before, which % count, grip, across, down)
+    :remove(which) => before.without(which % count)
+    :rule(which, ruling) =>
+      before.with_options(which % count, Options { label: "A rather long label", ruling })
+  }
+}
+
+pub data Design {
+  start: u16,
+  length: u8,
+  first_weekday: Weekday,
+  straddle: Straddle,
+  has_cover: Bool,
+  has_days: Bool,
+  paper: Paper,
+  monthly: u8,
+  weekly: u8,
+  daily: u8,
+  edits: List<(Section, Edit)>,
+}
+
+// The book has up to 64 days, and starts in the four years from December 2027.
+pub fn Design.plan(self) -> Plan {
+  first = day("2027-12-20") + @start % 1461
+  var plan = Plan {
+    range: DateRange { first, last: first + 63 - @length % 64 },
+    first_weekday: @first_weekday,
+    straddle: @straddle,
+    has_cover: @has_cover,
+    has_days: @has_days,
+    paper: @paper,
+    monthly: templates(:monthly)[@monthly % 3].layout,
+    weekly: templates(:weekly)[@weekly % 3].layout,
+    daily: templates(:daily)[@daily % 3].layout,
+    entries: entries_from(first),
+  }
+
+  for (section, step) in @edits {
+    layout = edited(plan.layout(section), step) catch _ { continue }
+    plan.set_layout(layout)
+  }
+
+  plan
+}
+
+// The first day is crowded, and most have nothing. A title of one letter is never cut or wrapped.
+fn entries_from(first: Int) -> List<Entry> {
+  [
+    Entry { id: 1, title: "E", repeat: :once(first) },
+    Entry { id: 2, title: "B", repeat: :every_few_weeks(1, first), is_on_months: false },
+    Entry { id: 3, title: "D", repeat: :every_few_weeks(3, first - 21) },
+    Entry { id: 4, title: "A", repeat: :every_few_weeks(4, first) },
+    Entry { id: 5, title: "C", repeat: :monthly_date(31) },
+    Entry { id: 6, title: "F", repeat: :monthly_weekday(:last, :friday) },
+  ]
+}
