@@ -1,7 +1,7 @@
 // Reads whole books as their owner would. A proof can say that a date or a reference is written
 // somewhere on its page, and this checks what it's written beside.
 import time { Date }
-import ../rules/block { Block, Options, Ruling }
+import ../rules/block { Block, Kind, Options, Ruling, Section }
 import ../rules/book { Subject }
 import ../rules/calendar { Day, Month, Weekday }
 import ../rules/frame { Frame }
@@ -10,6 +10,7 @@ import ../rules/plan { Paper, Plan, section_of }
 import ../rules/samples { range }
 import ./area { Area }
 import ./designs { Design }
+import ./lettering { width_of }
 import ./pages { draw_page }
 import ./scene { Scene }
 import ./sketch { Label, Sketch }
@@ -118,11 +119,136 @@ fn is_level(one: Label, other: Label) -> Bool {
   (one.area.middle_y() - other.area.middle_y()).abs() < 0.5
 }
 
+fn check_small_month(scene: Scene, part: Sketch, month: Month, has_weeks: Bool) {
+  caption = only(part.labels.filter(it => it.style == :caption))
+  expect name_of(month).upper_ascii().starts_with(caption.text)
+  expect references_beside(part, caption) == reference_to(scene, :month(month))
+
+  figures = part.labels.filter(it => it.style is :figure | :reversed)
+  expect figures.map(it => it.text) == List.filled_by(month.length(), i => "{i + 1}")
+  for i, figure in figures {
+    day = month.first_day() + i
+    above = part_in(part, Area { ..figure.area, y: 0.0, height: figure.area.y })
+    expect above.texts(:quiet).join("") == weekday_name(day).first_bytes(1)
+    expect references_beside(part, figure)
+      == reference_to(scene, :week(week_with(scene, day))).filter(_ => has_weeks)
+
+    is_own = scene.subject() == :day(day)
+    is_circled = is_own or not titles_on(scene, day, on_calendar: true).is_empty()
+    expect part_in(part, figure.area).shapes.size == Int(is_circled)
+    expect (figure.style == :reversed) == is_own
+  }
+}
+
+fn references_beside(part: Sketch, label: Label) -> List<Text> {
+  part.labels.filter(it => it.style == :reference and is_level(it, label)).map(it => it.text)
+}
+
+fn check_overview(scene: Scene, drawn: Sketch, position: Int) {
+  months = months_among(scene.plan.range.days())
+  captions = drawn.labels.filter(it => it.style == :caption and it.text != "AT A GLANCE")
+  expect captions.size == min(6, months.size - 6 * position)
+  for i, caption in captions {
+    bottom = captions.get(i + 2)?.area.y else scene.body().bottom()
+    part = part_in(drawn, Area { ..caption.area, height: bottom - caption.area.y })
+    check_small_month(scene, part, months[6 * position + i], has_weeks: true)
+  }
+}
+
+// The range's days that a page is about.
+fn days_of(scene: Scene) -> List<Int> {
+  scene.plan.range.days().filter(day => match scene.subject() {
+    :month(month) => month_with(day) == month
+    :week(week) => week <= day < week + 7
+    :day(own) => day == own
+    else => false
+  })
+}
+
+fn months_among(days: [Int]) -> List<Month> {
+  days.filter(day => day == days[0] or date(day).day == 1).map(day => month_with(day))
+}
+
+fn months_after(month: Month, count: Int) -> Month {
+  month_with(month.first_day() + 15 + 30 * count)
+}
+
+fn check_heading(scene: Scene, part: Sketch) {
+  months = months_among(days_of(scene))
+  (first, last) = (months[0], months[months.size - 1])
+  expected = match scene.subject() {
+    :day(day) => "{name_of(first).upper_ascii()} {first.year} / {weekday_name(day)} {date(day).day}"
+    :week(week) => {
+      year = if first.year == last.year { "" } else { " {first.year}" }
+      from = if first == last { "" } else { "{name_of(first)}{year} – " }
+      "WEEK {number_of_week(week)} / {from}{name_of(last)} {last.year}"
+    }
+    else => "{first.year} / {name_of(first)}"
+  }
+
+  expect part.labels.map(it => it.text).join(" / ") == expected
+}
+
+// The footer's number and references, and the thumb tabs.
+fn check_margins(scene: Scene, drawn: Sketch) {
+  own = months_among(days_of(scene))
+  expect drawn.texts(:tab).join("")
+    == own.map(it => name_of(it).first_bytes(3).upper_ascii()).join("")
+
+  var months = own, expected: List<Text> = ["{scene.number}"]
+  if scene.subject() is :month(month) { months = [months_after(month, -1), months_after(month, 1)] }
+  for month in months {
+    expected += reference_to(scene, :month(month)).map(it => "{name_of(month)} {it}")
+  }
+
+  if scene.subject() is :day(day) {
+    week = week_with(scene, day)
+    expected += reference_to(scene, :week(week)).map(it => "Week {number_of_week(week)} {it}")
+  }
+
+  footer = part_in(drawn, scene.sheet().bottom_strip(12.0))
+  expect footer.labels.map(it => it.text) == expected
+}
+
+// The room that a label's letters take.
+fn ink_of(label: Label) -> Area {
+  width = width_of(label.text, label.size * label.style.spread)
+  x = label.x() - width * F64(Int(label.align)) / 2.0
+  Area { x, y: label.baseline() - 0.7 * label.size, width, height: 0.7 * label.size }
+}
+
+// All text is legible, clear of other text, and within a printer's reach. A link goes where it
+// says.
+fn check_lettering(scene: Scene, drawn: Sketch) {
+  reach = scene.sheet().inset(4.0)
+  inks = drawn.labels.map(ink_of)
+  for i, label in drawn.labels {
+    ink = inks[i]
+    expect label.size >= 1.4
+    expect reach.x <= ink.x and ink.right() <= reach.right()
+    expect reach.y <= ink.y and ink.bottom() <= reach.bottom()
+    expect inks[..i].all(
+      it => it.right() <= ink.x
+        or ink.right() <= it.x
+        or it.bottom() <= ink.y
+        or ink.bottom() <= it.y
+    )
+
+    expect (label.link is some(page) and label.text.ends_with("p. {page}"))
+      == (label.style == :reference)
+  }
+}
+
 fn check_block(scene: Scene, part: Sketch, block: Block) {
   match (block.kind, scene.subject()) {
     (:day(place), :week(week)) => check_day(scene, part, week + place)
     (:agenda, :day(day)) => check_entries(part, titles_on(scene, day))
     (:agenda, :month(month)) => check_entries(part, agenda_of(scene, month))
+    (:heading, _) => check_heading(scene, part)
+    (:small_month, _) => {
+      month = months_after(month_with(days_of(scene)[0]), Int(block.options.month) - 1)
+      check_small_month(scene, part, month, has_weeks: scene.area_of(block.frame).width >= 45.0)
+    }
     else => {}
   }
 }
@@ -143,6 +269,10 @@ fn proofread(plan: Plan) {
   for i, page in book.pages {
     scene = Scene { plan, book, number: i + 1 }
     drawn = draw_page(scene)
+    check_lettering(scene, drawn)
+    if page.subject != :cover { check_margins(scene, drawn) }
+    if page.subject is :overview(position) { check_overview(scene, drawn, position) }
+
     section = section_of(page.subject) else continue
     for block in plan.layout(section).blocks {
       if block.is_on(page.part) {
@@ -197,6 +327,21 @@ test "the smallest calendar reads true wherever the fold cuts it" {
     ..from_templates(0, paper: :half_letter),
     monthly: Layout.of(:monthly, true, [grid]),
   })
+}
+
+test "each block reads true at its smallest, with a long label" {
+  section = each(Section.monthly, :daily)
+  kind = each(Kind.heading, :small_month, :hours, :habits, :agenda, :notes)
+  frame = Frame(0, 0, kind.min_width_in(section), kind.min_height)
+  options = Options { label: "A rather long label for so small a block", ruling: :hours }
+  var blocks: List<Block> = [Block { kind, frame, options }]
+  if section == :monthly {
+    blocks.push(Block { kind: :calendar, frame: Frame(0, 8, 12, 10) })
+  }
+
+  var plan = from_templates(0, paper: each(Paper.a5, :half_letter))
+  plan.set_layout(Layout.of(section, false, blocks))
+  proofread(plan)
 }
 
 test "the longest book reads true" {
