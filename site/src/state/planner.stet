@@ -32,12 +32,14 @@ pub fn change(make_change: fn(edit Plan), typed_in: Text? = none) {
 }
 
 pub fn go_back() {
+  @saved.read_again()
   var earlier = copy @current
   if @history.undo(edit earlier) { @saved.set(earlier) }
   @last_field = none
 }
 
 pub fn go_forward() {
+  @saved.read_again()
   var later = copy @current
   if @history.redo(edit later) { @saved.set(later) }
   @last_field = none

@@ -100,3 +100,15 @@ test "a damaged save gives a new planner, and says so" {
   tab.reload()
   expect tab.has_text(css(".alert"), "couldn't be read") and totals(tab) == "365 53 12 136"
 }
+
+test "a tab that missed another's change doesn't erase it by an edit, Undo or Redo" {
+  tab = open_tab("/")
+  tab.click("School year")
+  tab.click("3 months")
+  tab.click("Undo")
+  theirs = (tab.stored(:local, "plan") else "").replace("My Planner", "Spring")
+  tab.store(:local, "plan", theirs, is_heard: false)
+  tab.click(each("Forest", "Undo", "Redo"))
+  tab.reload()
+  expect tab.value("Cover title") == "Spring"
+}
