@@ -133,8 +133,9 @@ fn draw_habits(edit sketch: Sketch, scene: Scene, area: Area, habits: Str) {
   rows = names.size.clamp(lines_in(body).size, steps_in(body.height, 3.2))
 
   for index in 0..rows { sketch.underline(body.row(index, rows), :hairline) }
-  for index, name in at_most(names, rows) {
-    cell = body.row(index, rows).trim(right: rings.width + 0.5)
+  margin = body.trim(right: rings.width + 0.5)
+  for index, name in at_most(names, Style.figure.size, margin.width, rows) {
+    cell = margin.row(index, rows)
     sketch.write(shortened(name, Style.figure.size, cell.width), :figure, cell)
   }
 

@@ -49,14 +49,29 @@ pub fn wrapped(text: Str, size: F64, width: F64) -> List<Text> {
 // Sets a list in `room` lines. Items wrap if they all can, and otherwise get a line each. If even
 // that's too many, the last line says how many were left out.
 pub fn fitted(items: [Text], size: F64, width: F64, room: Size) -> List<Text> {
+  claim result.size <= room
+
   lines = items.flat_map(item => wrapped(item, size, width))
   if lines.size <= room { return lines }
-  at_most(items.map(item => shortened(item, size, width)), room)
+  at_most(items.map(item => shortened(item, size, width)), size, width, room)
 }
 
-pub fn at_most(items: [Text], room: Size) -> List<Text> {
+// A narrow column gets a bare count, since the word wouldn't fit at a size that can be read.
+pub fn at_most(items: [Text], size: F64, width: F64, room: Size) -> List<Text> {
   require room > 0
 
+  // No item goes missing without being counted.
+  claim if items.size <= room {
+    result == items
+  } else {
+    result.size == room
+      and result[..room - 1] == items[..room - 1]
+      and (result[room - 1] == "+{items[room - 1..].size} more"
+        or result[room - 1] == "+{items[room - 1..].size}")
+  }
+
   if items.size <= room { return items }
-  items[..room - 1] + ["+{items.size - room + 1} more"]
+  left_out = items.size - room + 1
+  more = "+{left_out} more"
+  items[..room - 1] + [if width_of(more, size) <= width { more } else { "+{left_out}" }]
 }

@@ -8,6 +8,7 @@ test "a crowded list gives up wrapping before it gives up items" {
   expect fitted(items, 2.0, 10.0, 4) == ["Water the", "plants", "Gym", "Rent"]
   expect fitted(items, 2.0, 10.0, 3) == ["Water th…", "Gym", "Rent"]
   expect fitted(items, 2.0, 10.0, 2) == ["Water th…", "+2 more"]
+  expect fitted(items, 2.0, 5.0, 1) == ["+3"]
 }
 
 test "any list keeps to its room" (items: List<Text>, extra_lines: u8) {

@@ -49,7 +49,10 @@ fn check_entries(part: Sketch, titles: [Text]) {
   lines = part.texts(:entry)
   if 0 < lines.size < titles.size {
     shown = lines.size - 1
-    expect lines == titles[..shown] + ["+{titles[shown..].size} more"]
+    count = "+{titles[shown..].size}"
+    is_narrow =
+      part.labels.any(it => it.style == :entry and it.area.width < width_of("{count} more", 2.4))
+    expect lines == titles[..shown] + [if is_narrow { count } else { "{count} more" }]
   } else {
     expect lines == titles
   }
@@ -325,6 +328,16 @@ test "the smallest calendar reads true wherever the fold cuts it" {
   grid = Block { kind: :calendar, frame: Frame(each(0..=16), 0, 8, 8) }
   proofread(Plan {
     ..from_templates(0, paper: :half_letter),
+    monthly: Layout.of(:monthly, true, [grid]),
+  })
+}
+
+test "a crowded day is legible in the narrowest column that the fold can leave" {
+  // The crowded day is a Monday, so it's alone on the second page.
+  grid = Block { kind: :calendar, frame: Frame(0, 0, 13, 8) }
+  proofread(Plan {
+    ..from_templates(0, paper: :half_letter),
+    first_weekday: :tuesday,
     monthly: Layout.of(:monthly, true, [grid]),
   })
 }
