@@ -53,6 +53,10 @@ pub fn Book.add(edit self, subject: Subject, is_spread: Bool) {
   }
 
   claim if old @has(subject) { identical(self, old self) }
+  claim if not old @has(subject) {
+    @page_of(subject) is some(number) and number > old @pages.size
+  }
+
   claim @pages.size >= old @pages.size
   claim every i, page in @pages {
     if i < old @pages.size {

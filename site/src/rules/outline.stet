@@ -38,13 +38,41 @@ fn Outline.deciding_day(self, day: Day) -> Int {
   (week_of(day, @first_weekday) + @straddle.deciding_place).clamp(@range.first, @range.last)
 }
 
-// Whether each subject takes as many pages as its layout has, and each week starts on the right
-// weekday.
+// Whether a subject belongs in the book. A month or a week needs a day that's in the range.
+spec fn Outline.calls_for(self, subject: Subject) -> Bool {
+  match subject {
+    :cover => @has_cover
+    :overview(_) => @has_overview
+    :month(month) => @range.first <= month.last_day() and month.first_day() <= @range.last
+    :week(week) => @range.first < week + 7 and week <= @range.last
+    :day(day) => @has_days and @range.first <= day <= @range.last
+    :notes => true
+  }
+}
+
+// Whether each subject belongs in the book and takes as many pages as its layout has, and each week
+// starts on the right weekday.
 pub spec fn Outline.is_followed_by(self, book: Book) -> Bool {
   every page in book.pages {
-    (page.part != :whole) == @is_spread(page.subject)
+    @calls_for(page.subject)
+      and (page.part != :whole) == @is_spread(page.subject)
       and (if page.subject is :week(week) { starts_week(week, @first_weekday) })
   }
+}
+
+// Whether an earlier week always has an earlier page, and likewise an earlier day.
+spec fn is_in_order(book: Book) -> Bool {
+  every one: Int {
+    every other: Int {
+      if one < other {
+        comes_before(book, :week(one), :week(other)) and comes_before(book, :day(one), :day(other))
+      }
+    }
+  }
+}
+
+spec fn comes_before(book: Book, one: Subject, other: Subject) -> Bool {
+  if book.page_of(one) is some(first) and book.page_of(other) is some(second) { first < second }
 }
 
 pub fn Outline.bind(self) -> Book {
@@ -52,7 +80,9 @@ pub fn Outline.bind(self) -> Book {
     result.has(:month(month_of(day))) and result.has(:week(week_of(day, @first_weekday)))
   }
 
+  claim every day in @range.first..=@range.last { result.has(:day(day)) == @has_days }
   claim @is_followed_by(result)
+  claim is_in_order(result)
   claim result.pages.size % 4 == 0
 
   var book = @front_pages()
@@ -63,6 +93,15 @@ pub fn Outline.bind(self) -> Book {
       if @deciding_day(other) < day { book.has(:week(week_of(other, @first_weekday))) }
     }
 
+    invariant every other in @range.first..=@range.last {
+      if @has_days and @deciding_day(other) < day { book.has(:day(other)) }
+    }
+
+    invariant is_in_order(book)
+    invariant every other in day..=@range.last {
+      if other == @deciding_day(other) { ends_before(book, week_of(other, @first_weekday)) }
+    }
+
     book.add(:month(month_of(day)), @is_month_spread)
     if day == @deciding_day(day) { @add_week(edit book, week_of(day, @first_weekday)) }
   }
@@ -71,7 +110,15 @@ pub fn Outline.bind(self) -> Book {
   book
 }
 
+// Whether the book has no week or day from this day on.
+spec fn ends_before(book: Book, day: Int) -> Bool {
+  every later: Int {
+    if later >= day { not book.has(:week(later)) and not book.has(:day(later)) }
+  }
+}
+
 fn Outline.front_pages(self) -> Book {
+  claim every day: Int { not result.has(:week(day)) and not result.has(:day(day)) }
   claim @is_followed_by(result)
 
   var book = Book()
@@ -87,13 +134,25 @@ fn Outline.front_pages(self) -> Book {
 
 fn Outline.add_week(self, edit book: Book, week: Int) {
   proved require @is_followed_by(book) and starts_week(week, @first_weekday)
+  proved require @calls_for(:week(week)) and is_in_order(book) and ends_before(book, week)
   claim @is_followed_by(book) and book.has(:week(week))
+  claim is_in_order(book) and ends_before(book, week + 7)
+  claim every day in week..week + 7 {
+    if @calls_for(:day(day)) { book.has(:day(day)) }
+  }
+
   claim every subject: Subject {
     if old book.has(subject) { book.has(subject) }
   }
 
   book.add(:week(week), @is_week_spread)
   for day in week..week + 7 {
+    invariant is_in_order(book)
+    invariant every later: Int {
+      (if later > week { not book.has(:week(later)) })
+        and (if later >= day { not book.has(:day(later)) })
+    }
+
     if @has_days and @range.has(day) { book.add(:day(day), @is_day_spread) }
   }
 }

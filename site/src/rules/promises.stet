@@ -28,6 +28,17 @@ pub proof fn every_date_appears_once(plan: Plan, day: PlannerDay) {
   spec at = if on_first == 1 { start - 1 } else { start }
   one_side_each(weekly, weekly.blocks, day - week)
   prove 0 <= at < book.pages.size
+
+  // The week has no pages but those two.
+  prove every i, page in book.pages {
+    if page.subject == :week(week) {
+      i == if page.part == :second_half { start } else { start - 1 }
+    }
+  }
+
+  // The page at `at` is the half that has the block.
+  prove book.pages[at].subject == :week(week)
+    and (book.pages[at].part == :second_half) == (on_first != 1)
   prove every i, page in book.pages {
     times_printed(day, page, weekly, plan.range) == Int(i == at)
   } by {
