@@ -9,6 +9,10 @@ pub data Side { left: Int, right: Int }
 // Returns the front and then the back of each sheet, from the outside of each booklet inward.
 pub fn sides(page_count: Size) -> List<Side> {
   require page_count % 4 == 0
+  claim 2 * result.size == page_count
+  claim every side in result {
+    1 <= side.left <= page_count and 1 <= side.right <= page_count
+  }
 
   List.filled_by(page_count / 2, position => side_at(position, page_count))
 }
@@ -37,4 +41,29 @@ pub proof fn every_page_is_printed_once(page_count: Size, page: Int) {
   spec at = pages_before / 2 + min(page - 1 - pages_before, last - page)
   prove 0 <= at < printed.size and (printed[at].left == page or printed[at].right == page)
   prove every i, side in printed { (side.left == page or side.right == page) == (i == at) }
+}
+
+// Wherever you are in the folded booklets, the page that you come to next has the next number.
+pub proof fn folded_sheets_read_in_order(page_count: Size, sheet: Size) {
+  require page_count % 4 == 0 and sheet < page_count / 4
+
+  spec printed = sides(page_count)
+  spec front = printed[2 * sheet]
+  spec back = printed[2 * sheet + 1]
+  spec is_innermost = (sheet + 1) % sheets_per_booklet == 0 or sheet + 1 == page_count / 4
+
+  // You turn over one of the sheet's two leaves.
+  claim back.left == front.right + 1 and front.left == back.right + 1
+
+  // You cross the fold, or else go into the sheet that lies in it and come out again.
+  claim if is_innermost {
+    back.right == back.left + 1
+  } else {
+    printed[2 * sheet + 2] == Side { left: back.right - 1, right: back.left + 1 }
+  }
+
+  // You start the first booklet, or go on from the back of the one before.
+  claim if sheet % sheets_per_booklet == 0 {
+    front.right == if sheet == 0 { 1 } else { printed[2 * (sheet - sheets_per_booklet)].left + 1 }
+  }
 }
