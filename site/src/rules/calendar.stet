@@ -100,6 +100,10 @@ pub table RangeProblem | message: Str {
 }
 
 pub fn DateRange.between(from: Date, to: Date) -> DateRange {
+  spec days = to.day_number() - from.day_number() + 1
+  claim succeeds == (from.year >= 1900 and to.year <= 2999 and 1 <= days <= 1096)
+  claim if succeeds { date_of(result.first) == from and date_of(result.last) == to }
+
   first = PlannerDay.of(from.day_number()) else fail RangeProblem.far_off
   last = PlannerDay.of(to.day_number()) else fail RangeProblem.far_off
   if last < first { fail RangeProblem.backward }

@@ -55,6 +55,13 @@ fn has_required(blocks: [Block], section: Section) -> Bool {
 
 // Every edit ends here, so the code that moves blocks about needs no proof of its own.
 pub fn Layout.of(section: Section, is_spread: Bool, take blocks: List<Block>) -> Layout {
+  // It refuses only what would break a rule, and changes nothing that it accepts.
+  spec all_fit = every block in (old blocks) { misfit(block, section, is_spread) is none }
+  claim succeeds == (all_fit and are_apart(old blocks) and has_required(old blocks, section))
+  claim if succeeds {
+    result.section == section and result.is_spread == is_spread and result.blocks == old blocks
+  }
+
   for block in blocks {
     if misfit(block, section, is_spread) is some(refusal) { fail refusal }
   }

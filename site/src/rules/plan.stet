@@ -138,6 +138,11 @@ pub fn Plan.month_entries_on(self, day: Day) -> List<Entry> {
 
 // Replaces `original`. If there's none, or another tab has changed it since, this adds an entry.
 pub fn Plan.put_entry(edit self, original: Entry?, title: Str, repeat: Repeat, is_on_months: Bool) {
+  claim any it in @entries { it == Entry { id: it.id, title, repeat, is_on_months } }
+
+  // No other entry is lost, changed or moved.
+  claim every i, other in old @entries { other == original or @entries.get(i) == other }
+
   if @entries.find_where(it => it == original) is some(index) {
     @entries[index] = Entry { id: @entries[index].id, title, repeat, is_on_months }
     return

@@ -19,3 +19,12 @@ test "entries stay inside the range, and routines stay off the calendars" {
 test "a saved plan whose entries share an id isn't read" {
   expect json.try_decode<Plan>(json.encode(starter).replace(`"id":2`, `"id":1`)) is none
 }
+
+test "editing an entry that has changed meanwhile keeps both versions" {
+  var changing = starter
+  payday = starter.entries[0]
+  changing.put_entry(payday, "Wages", payday.repeat, true)
+  changing.put_entry(payday, "Salary", payday.repeat, true)
+  expect changing.entries.map(it => it.title)
+    == ["Wages", "Book club", "New Year's Day", "Water the plants", "Salary"]
+}
