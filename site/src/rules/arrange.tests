@@ -12,6 +12,7 @@ test "a block stops at the edge of the page" {
   expect frames(dragged(alone, 0, :body, 50, -50)) == [Frame(8, 0, 4, 4)]
   expect frames(dragged(alone, 0, :bottom_left, -50, 50)) == [Frame(0, 2, 6, 16)]
   expect frames(dragged(alone, 0, :top_right, 1, 1)) == [Frame(2, 3, 5, 3)]
+  expect frames(dragged(alone, 0, :top_left, -1, -2)) == [Frame(1, 0, 5, 6)]
   expect dragged(alone, 0, :top_left, each(3, 4, 9), 0) fails Refusal.too_small
 }
 
@@ -20,6 +21,14 @@ test "a growing block shrinks its neighbor, but never swallows it" {
   expect frames(dragged(pair, 0, :bottom_right, 0, 10))
     == [Frame(0, 0, 12, 16), Frame(0, 16, 12, 2)]
   expect dragged(pair, 0, :bottom_right, 0, 11) fails Refusal.no_room
+}
+
+test "a neighbor keeps its largest side, right up to the block that came in" {
+  pair = notes([Frame(0, 0, 2, 2), Frame(0, 6, 12, 12)])
+  expect frames(dragged(pair, 0, :body, 2, 11))[1] == Frame(4, 6, 8, 12)
+  expect frames(dragged(pair, 0, :body, 8, 11))[1] == Frame(0, 6, 8, 12)
+  expect frames(dragged(pair, 0, :body, 5, 8))[1] == Frame(0, 10, 12, 8)
+  expect frames(dragged(pair, 0, :body, 5, 14))[1] == Frame(0, 6, 12, 8)
 }
 
 test "a block that's dropped on another changes places with it, but a nudge doesn't" {
@@ -33,4 +42,14 @@ test "a new block takes the largest gap, or else half of a notes area" {
   expect frames(with_new(notes([Frame(0, 0, 12, 18)]), :hours))
     == [Frame(0, 0, 12, 9), Frame(0, 9, 12, 9)]
   expect with_new(templates(:weekly)[0].layout, :small_month) fails Refusal.no_room
+}
+
+test "a new block takes its room from the notes, even if another block is larger" {
+  full = Layout.of(:daily, false, [
+    Block { kind: :hours, frame: Frame(0, 0, 12, 12) },
+    Block { kind: :notes, frame: Frame(0, 12, 12, 6) },
+  ])
+
+  expect frames(with_new(full, :agenda))
+    == [Frame(0, 0, 12, 12), Frame(0, 12, 12, 3), Frame(0, 15, 12, 3)]
 }

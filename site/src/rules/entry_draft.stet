@@ -86,3 +86,11 @@ test "opening an entry's form doesn't change how it repeats" (original: Entry, s
     expect EntryDraft.of(original, start).repeat() == original.repeat
   }
 }
+
+test "an entry's form opens with its name and its choice of calendars" (
+  original: Entry,
+  start: Date,
+) {
+  draft = EntryDraft.of(original, start)
+  expect draft.title == original.title and draft.is_on_months == original.is_on_months
+}

@@ -26,6 +26,7 @@ test "a week can't lose a day, or a month its calendar" {
   expect week.without(each(0..7)) fails Refusal.required
   expect week.with_spread(false) fails Refusal.second_page
   expect week.without(7).blocks.size == 11
+  expect week.without(9).blocks == week.blocks.filter(it => it.options.label != "To do")
   expect templates(:monthly)[0].layout.without(1) fails Refusal.required
 }
 

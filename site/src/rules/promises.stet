@@ -48,6 +48,11 @@ pub proof fn every_date_appears_once(plan: Plan, day: PlannerDay) {
   sum_of_one(book.pages, at, page => times_printed(day, page, weekly, plan.range))
 }
 
+// Nothing else on a weekly page lists dates.
+pub proof fn weeks_have_no_other_dates(plan: Plan) {
+  claim every block in plan.weekly.blocks { block.kind is not :calendar | :small_month | :agenda }
+}
+
 // A day's week starts on just one page, and the calendar of the day's month points to that page.
 // A week that straddles two months has a day in each, so this covers them both.
 pub proof fn months_point_to_the_true_page(plan: Plan, day: PlannerDay) {
