@@ -1,5 +1,5 @@
 // Tries layouts that nobody has looked at: templates after a run of random edits.
-import ../rules/block { Section }
+import ../rules/block { Hours, Kind, Ruling, Section }
 import ../rules/calendar { Weekday }
 import ../rules/frame { Frame }
 import ../rules/layout { Layout }
@@ -7,6 +7,7 @@ import ../rules/plan { Paper, Plan, section_of }
 import ../rules/samples { date, range }
 import ../rules/templates { templates }
 import ./designs { Edit, edited }
+import ./sketch { Pen }
 
 fn contains(outer: Area, x: F64, y: F64) -> Bool {
   outer.x - 0.01 <= x <= outer.right() + 0.01 and outer.y - 0.01 <= y <= outer.bottom() + 0.01
@@ -77,4 +78,45 @@ test "the smallest calendar fits wherever the fold cuts it" {
   dates =
     [number, number + 1].flat_map(it => checked_dates(Scene { plan, book, number: it }, calendar))
   expect dates.sorted() == List.filled_by(31, i => i + 1)
+}
+
+// Draws a block of 60.5 by 39 millimeters on the week of 4 January 2027.
+fn drawn_alone(kind: Kind, options: Options) -> Sketch {
+  plan = Plan.starter(date("2027-01-01"))
+  book = plan.book()
+  block = Block { kind, frame: Frame(0, 0, 6, 4), options }
+  var sketch = Sketch {}
+  draw_block(edit sketch, Scene { plan, book, number: 8 }, block)
+  sketch
+}
+
+// How many plain lines, rows of dots and boxes to tick a notes area has.
+fn marks_of(ruling: Ruling) -> (Int, Int, Int) {
+  drawn = drawn_alone(:notes, Options { ruling })
+  (strokes(drawn, :hairline), strokes(drawn, :dots), drawn.shapes.size)
+}
+
+fn strokes(drawn: Sketch, pen: Pen) -> Int { drawn.strokes.count(it => it.pen == pen) }
+
+test marks_of {
+  :lines     => (7, 0, 0)
+  :checklist => (7, 0, 7)
+  :dots      => (0, 8, 0)
+  :squares   => (21, 0, 0)
+  :blank     => (0, 0, 0)
+}
+
+test "a ruler, a notes area and a day all have the hours that were chosen, with their halves" {
+  options = Options { ruling: :hours, hours: Hours { from: 22, to: 24 } }
+  drawn = drawn_alone(each(Kind.hours, :notes, :day(0)), options)
+  expect drawn.texts(:quiet) == ["22", "23"] and strokes(drawn, :dotted) == 2
+}
+
+fn habit_names(habits: Str) -> Text {
+  drawn_alone(:habits, Options { habits: habits.replace(" ", "\n") }).texts(:figure).join(" ")
+}
+
+test "a habit grid closes up its rows before it leaves a habit out" {
+  expect habit_names("a b c d e f g h i j") == "a b c d e f g h i j"
+  expect habit_names("a b c d e f g h i j k") == "a b c d e f g h i +2 more"
 }

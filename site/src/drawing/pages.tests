@@ -148,3 +148,20 @@ test "page numbers and tabs are at the outer edges, and the wider margin is at t
   // February's tab is below January's.
   expect position(16, :tab).1 > position(4, :tab).1
 }
+
+test "each month's tab is a step below the last one's" {
+  book = starter().book()
+  starts = starter().range.months().filter_map(month => book.page_of(:month(month)))
+  heights = starts.map(number => position(number, :tab).1)
+  for index in 1..12 { expect heights[index] >= heights[index - 1] + 15.0 }
+}
+
+test "the cover has no dots for the days outside the range" {
+  cover = drawn(Plan { ..starter(), range: range("2027-01-29", "2027-02-01") }, 1)
+  expect cover.shapes.map(it => it.paint) == [:wash, :tint, :solid, :solid, :tint]
+}
+
+test "a notes page is dotted" {
+  last = drawn(starter(), 136)
+  expect last.texts(:caption) == ["NOTES"] and last.strokes.count(it => it.pen == :dots) == 36
+}

@@ -110,6 +110,7 @@ fn check_calendar(scene: Scene, grid: Block, month: Month) {
     expect above.texts(:caption) == [weekday_name(day).first_bytes(3).upper_ascii()]
     expect cell_under(half, figure).texts(:reference) == reference_to(scene, :day(day))
     check_entries(cell_under(half, figure), titles_on(scene, day, on_calendar: true))
+    expect half.shapes.any(it => holds(it.area, figure.area)) == (date(day).weekday() >= 6)
 
     week = week_with(scene, day)
     row = only(halves[0].labels.filter(it => it.style == :quiet and is_level(it, figure)))
@@ -192,6 +193,24 @@ fn check_heading(scene: Scene, part: Sketch) {
   expect part.labels.map(it => it.text).join(" / ") == expected
 }
 
+// Each of the page's dates has a column, in order, with a ring beside every habit.
+fn check_habits(scene: Scene, part: Sketch) {
+  days = days_of(scene)
+  marks = part.labels.filter(it => it.style == :quiet).sorted_by(it => it.area.x)
+  expect marks.map(it => it.text) == match scene.subject() {
+    :month(_) => days.map(day => "{date(day).day}")
+    :week(_) => days.map(day => Text(weekday_name(day).first_bytes(1)))
+    else => []
+  }
+
+  expect part.texts(:figure) == ["Move", "Read", "Sleep by 11"]
+  for name in part.labels.filter(it => it.style == :figure) {
+    rings = part_in(part, Area { ..name.area, width: 1000.0 }).shapes
+    expect rings.size == days.size
+    for i, mark in marks { expect (rings[i].area.middle_x() - mark.x()).abs() < 0.01 }
+  }
+}
+
 // The footer's number and references, and the thumb tabs.
 fn check_margins(scene: Scene, drawn: Sketch) {
   own = months_among(days_of(scene))
@@ -247,6 +266,7 @@ fn check_block(scene: Scene, part: Sketch, block: Block) {
     (:day(place), :week(week)) => check_day(scene, part, week + place)
     (:agenda, :day(day)) => check_entries(part, titles_on(scene, day))
     (:agenda, :month(month)) => check_entries(part, agenda_of(scene, month))
+    (:habits, _) => check_habits(scene, part)
     (:heading, _) => check_heading(scene, part)
     (:small_month, _) => {
       month = months_after(month_with(days_of(scene)[0]), Int(block.options.month) - 1)
