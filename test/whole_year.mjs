@@ -14,10 +14,11 @@ function datesOn(page, size) {
   return page.texts.filter((it) => Math.abs(it.size - size) < 0.02 && /^\d+$/.test(it.text));
 }
 
-function checkNumbersAndLinks(pages) {
+function checkEachPage(pages) {
   assert.equal(pages.length, 136);
   pages.forEach((page, i) => {
     assert.deepEqual(foliosOn(page).map((it) => it.text), i === 0 ? [] : [`${i + 1}`]);
+    assert.deepEqual(page.texts.filter((it) => it.lightness > 0.7), [], "some text is too pale");
     const references = page.texts.flatMap((it) => it.text.match(/p\. (\d+)$/)?.[1] ?? []);
     assert.deepEqual(page.links, references.map(Number), `the links on page ${i + 1}`);
   });
@@ -57,6 +58,6 @@ await withSite(async (openTab) => {
   const tab = await openTab();
   await chooseDates(tab, "2027-01-01", "2027-12-31");
   const pages = readPdf(await tab.printToPdf());
-  checkNumbersAndLinks(pages);
+  checkEachPage(pages);
   checkWeeksAndMonths(pages);
 });

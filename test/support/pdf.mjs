@@ -39,22 +39,24 @@ function transformed({ across, up, x, y }, [a, , , d, e, f]) {
   return { across: across * a, up: up * d, x: x + across * e, y: y + up * f };
 }
 
-// Each run of text on a page, with its size and the start of its baseline.
+// Each run of text on a page, with its size, the start of its baseline, and its lightness, where
+// white is 1.
 function textsOf(objects, page, height) {
   const fonts = matches(page, /(\/F\d+) (\d+) 0 R/g);
   const letters = new Map(fonts.map(([name, id]) => [name, lettersOf(objects, id)]));
   const [texts, saved] = [[], []];
   let space = { across: 1, up: 1, x: 0, y: 0 };
-  let font, fontSize;
+  let font, fontSize, lightness;
   for (const line of streamOf(objects.get(idAt(page, "Contents"))).split("\n")) {
-    if (line === "q") saved.push(space);
-    if (line === "Q") space = saved.pop();
+    if (line === "q") saved.push([space, lightness]);
+    if (line === "Q") [space, lightness] = saved.pop();
+    if (line.endsWith(" rg")) lightness = Math.min(...numbers(line).slice(-4, -1));
     if (line.endsWith(" cm")) space = transformed(space, numbers(line));
     if (line.endsWith(" Tf")) [font, fontSize] = line.split(" ");
     if (line.endsWith(" Tm")) {
       const { x, y, across } = transformed(space, numbers(line));
       const size = millimeters(fontSize * across);
-      texts.push({ text: "", size, x: millimeters(x), y: height - millimeters(y) });
+      texts.push({ text: "", size, lightness, x: millimeters(x), y: height - millimeters(y) });
     }
 
     if (line.endsWith(" Tj")) {
@@ -74,7 +76,8 @@ export function readPdf(bytes) {
   const ids = pageIds(objects, idAt(catalog, "Pages"));
   const named = objects.get(idAt(catalog, "Dests")) ?? "";
   const destinations = new Map(matches(named, /\/([\w-]+) \[(\d+) 0 R/g));
-  const targetOf = (link) => ids.indexOf(destinations.get(link.match(/\/Dest \/([\w-]+)/)?.[1])) + 1;
+  const nameIn = (link) => link.match(/\/Dest \/([\w-]+)/)?.[1];
+  const targetOf = (link) => ids.indexOf(destinations.get(nameIn(link))) + 1;
 
   return ids.map((id) => {
     const page = objects.get(id);

@@ -1,0 +1,47 @@
+// The proofs and the proofreading end at a page's sketch. This checks that the browser shows it.
+import test_tabs { BrowserTab, css, open_tab }
+import ../drawing/area { Area }
+import ../rules/samples { date }
+
+with test_tabs
+
+// Where the matches are on an A5 page, in millimeters.
+fn areas_on(tab: BrowserTab, side: Str, selector: Str) -> List<Area> {
+  paper = tab.bounding_box(css("{side} .sheet"))
+  scale = 148.0 / paper.width
+  tab.bounding_boxes(css("{side} .sheet {selector}")).map(box => Area {
+    x: (box.x - paper.x) * scale,
+    y: (box.y - paper.y) * scale,
+    width: box.width * scale,
+    height: box.height * scale,
+  })
+}
+
+fn is_near(one: F64, other: F64) -> Bool { (one - other).abs() < 0.75 }
+
+test "a page shows each text, shape and line of its sketch, in its place" {
+  tab = open_tab("/")
+  plan = Plan.starter(date("2027-03-01"))
+  book = plan.book()
+  for (side, number) in [(".left", 4), (".right", 5)] {
+    drawn = draw_page(Scene { plan, book, number })
+    expect tab.texts(css("{side} .sheet text")) == drawn.labels.map(it => it.text)
+    for i, area in areas_on(tab, side, "text") {
+      label = drawn.labels[i]
+      expect is_near(Label { ..label, area }.x(), label.x())
+      expect area.middle_y() < label.baseline() < area.bottom()
+    }
+
+    shapes = areas_on(tab, side, "rect")
+    expect shapes.size == drawn.shapes.size
+    for i, area in shapes {
+      wanted = drawn.shapes[i].area
+      expect is_near(area.x, wanted.x) and is_near(area.right(), wanted.right())
+      expect is_near(area.y, wanted.y) and is_near(area.bottom(), wanted.bottom())
+    }
+
+    for pen in Pen.all {
+      expect tab.attribute(css("{side} .pen-{pen.name}"), "d") == drawn.path(pen)
+    }
+  }
+}
