@@ -28,3 +28,18 @@ test "editing an entry that has changed meanwhile keeps both versions" {
   expect changing.entries.map(it => it.title)
     == ["Wages", "Book club", "New Year's Day", "Water the plants", "Salary"]
 }
+
+test "a saved plan that the controls couldn't have made isn't read" {
+  (good, bad) = each(
+    (`"last":21183`, `"last":20818`),
+    (`"last":21183`, `"last":21915`),
+    (`"is_spread":true`, `"is_spread":false`),
+    (`"kind":"calendar"`, `"kind":"notes"`),
+    (`"top":3,`, `"top":2,`),
+    (`"section":"daily"`, `"section":"weekly"`),
+    (`"from":7`, `"from":21`),
+  )
+
+  saved = json.encode(starter)
+  expect saved.contains(good) and json.try_decode<Plan>(saved.replace(good, bad)) is none
+}

@@ -29,6 +29,22 @@ test "dates that make no range leave the book alone until they do" {
   expect totals(tab) == "29 5 1 16" and tab.count(css(".alert")) == 0
 }
 
+test "a blank date leaves the book alone" {
+  tab = open_tab("/")
+  tab.type("Last day", "")
+  wait(1s)
+  expect tab.has_text(role(:alert), "Fill in both dates.") and totals(tab) == "365 53 12 136"
+}
+
+test "a book that shrinks while it's open at the back opens at its new last page" {
+  tab = open_tab("/")
+  tab.click("December 2027")
+  tab.click("3 months")
+  expect tab.texts(css(".text-folio")) == ["40"]
+  tab.click("All pages")
+  expect tab.texts(css(".miniature[aria-current=true] .text-folio")) == ["40"]
+}
+
 test "the first weekday changes the calendar and the weeks" {
   tab = open_tab("/")
   tab.type("Weeks start on", "Sunday")
@@ -84,6 +100,16 @@ test "a run of typing is undone at once, and the plan outlasts a reload" {
   tab.click("Redo")
   tab.reload()
   expect tab.value("Cover title") == "Ada's year" and tab.texts(css(".text-title")) == ["September"]
+}
+
+test "Undo takes back one choice at a time, and a key redoes it" {
+  tab = open_tab("/")
+  tab.click("2028")
+  tab.click("School year")
+  tab.press("ctrl+z")
+  expect tab.value("First day") == "2028-01-01"
+  tab.press("ctrl+shift+z")
+  expect tab.value("First day") == "2027-09-01" and tab.value("Last day") == "2028-08-31"
 }
 
 test "two tabs keep each other's changes, and Undo can't erase them" {

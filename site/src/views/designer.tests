@@ -96,3 +96,10 @@ test "the keys resize, move and remove a block, but not a day" {
   tab.press("delete")
   expect frames(tab).size == 11
 }
+
+test "each arrow key goes its own way" {
+  tab = open_designer()
+  tab.click("Monday block")
+  for key in ["shift+up", "shift+left", "down", "right", "left"] { tab.press(key) }
+  expect frames(tab)[0] == Frame(0, 3, 11, 3)
+}

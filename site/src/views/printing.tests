@@ -44,3 +44,20 @@ test "the dialog counts the paper that's needed" {
   tab.click("Cancel")
   expect tab.count(role(:dialog)) == 0
 }
+
+test "the dialog names the paper to load, and the edge to flip it on" {
+  tab = open_tab("/")
+  for (page, sheet) in [("Half Letter", "Letter"), ("A4", "A3"), ("Letter", "Tabloid")] {
+    tab.type("Page size", page)
+    tab.click("Print…")
+    expect tab.has_text(role(:dialog), "68 sheets of {page}.")
+    expect tab.has_text(role(:dialog), "34 sheets of {sheet},")
+    tab.click("Cancel")
+  }
+
+  tab.click("Print…")
+  expect tab.has_text(role(:dialog), "flip on the long edge")
+  tab.click(role(:radio, "Folded booklets"))
+  expect tab.has_text(role(:dialog), "flip on the short edge")
+  expect tab.has_text(role(:dialog), "Take the sheets 4 at a time")
+}
