@@ -118,7 +118,11 @@ pub fn Plan.outline(self) -> Outline {
   }
 }
 
-pub fn Plan.book(self) -> Book { @outline().bind() }
+pub fn Plan.book(self) -> Book {
+  claim every day in @range.first..=@range.last { result.has(:day(day)) == @has_days }
+
+  @outline().bind()
+}
 
 pub fn Plan.entries_on(self, day: Day) -> List<Entry> {
   claim result
