@@ -6,6 +6,7 @@ It's written in Stet, whose pages are experimental, and has been tried only in C
 
     stet run --watch    # serves it at http://127.0.0.1:8080, and needs Node 22.15 or later
     stet test           # the page tests need Chromium
+    stet test --scripts # also prints PDFs with it, and reads them back
     stet prove
     stet release        # writes the site to site/dist
 
@@ -20,19 +21,36 @@ Ctrl+Z undoes a change, and Ctrl+Shift+Z redoes it.
 
 ## The rules that it keeps
 
-These three are **proved** for every range, first weekday and layout that a design can have, in [promises.stet](site/src/rules/promises.stet). The proofs are about the book's list of pages and the values that the drawing is given. Turning those into lines and text is only tested.
+These three are **proved** for every range, first weekday and layout that a design can have, in [promises.stet](site/src/rules/promises.stet), [drawn_promises.stet](site/src/drawing/drawn_promises.stet) and the claims of [draw_page](site/src/drawing/pages.stet).
 
-1. **Every date in the range appears exactly once in the weekly pages,** leap days included. Over all those pages, exactly one day block has the date.
-2. **A week that straddles two months is printed once, and both months point to its true page.** For each date in the range, its week starts on just one page, and its month's calendar has a row for that week with that page's number.
+1. **Every date in the range appears exactly once in the weekly pages,** leap days included. Over all those pages, exactly one day block has the date, and each page writes its blocks' dates once.
+2. **A week that straddles two months is printed once, and both months point to its true page.** For each date in the range, its week starts on just one page, and the page where its month's calendar starts has that page's number written on it, as a link.
 3. **Two-page layouts always start on a left page,** which is an even one, and end on the page that faces it.
+
+Those proofs stop at the book's list of pages and the words on each. Where a word stands on its page, and how pages get onto a screen or paper, are only tested. So is that a page is drawn without a panic, since the claims are about calls that return.
 
 These are proved too:
 
-- No layout has blocks that overlap. A weekly one has each of its seven days once, and a monthly one has one calendar. This is checked on every edit and on every file that's opened, and one that would break it is refused.
-- A book's length is a multiple of four. The booklet order has each page exactly once, with the even ones on the left.
-- The day that's worked out for "the last Friday" of a month is a Friday in its last seven days, and likewise for the other weekdays and for the first to the fourth. Putting entries on those days is only tested.
+- A book has each month and week that touches its range, and each day if daily pages are chosen, and no others. Its weeks come in order, and so do its days.
+- A book's length is a multiple of four. The booklet order has each page exactly once, with the even ones on the left, and folded booklets read straight through. Printing in that order is only tested.
+- In all seven ways of repeating, an entry falls on just the days that the standard calendar gives it. A day's list has just the entries that fall on it, in your order. Writing that list on the page is only tested.
+- Saving an entry in a design loses, changes and moves no other. The form that feeds it is only tested.
+- Two dates are accepted as a range exactly when they're in order and within the limits below.
 
-These are **only tested**: that months, weeks and days come in order; that folded booklets read straight through; the other ways an entry repeats; week numbers; the references to months and days; that a block's drawing stays inside it; and everything that the controls do, with saving and Undo. The sizes and page counts of real PDFs were checked by hand, and nothing has been tried on a real printer.
+One rule is **checked at run time,** on every edit and every file that's opened: a layout's blocks fit its pages and don't overlap, a weekly one has each of its seven days once and no calendar or entry list, and a monthly one has one calendar. It's proved that no layout gets past that check, and that it passes any arrangement of blocks that keeps the rules. Which arrangement a drag proposes is only tested.
+
+The rest is **only tested**:
+
+| What | Where |
+|-|-|
+| The order of the months, which month a straddling week follows, and where the overview and notes pages go | [book_model.tests](site/src/rules/book_model.tests), against a slow model |
+| That each date is by its weekday, its entries, its week's number and the right page references, and that text is legible and doesn't overlap | [proofreading.tests](site/src/drawing/proofreading.tests), on generated designs |
+| That a block's drawing stays inside it, and its rulings | [blocks.tests](site/src/drawing/blocks.tests) |
+| That the browser shows what was drawn, and all that the controls do, with saving and Undo | The tests in site/src/views |
+| That a real PDF has the right paper, sides and margins, for each page size in both formats | [test/paper_sizes.mjs](test/paper_sizes.mjs) |
+| The three rules and every link, in a real PDF of 2027 | [test/whole_year.mjs](test/whole_year.mjs) |
+
+Nothing has been tried on a real printer.
 
 ## Where the spec was silent
 
@@ -44,7 +62,7 @@ These are **only tested**: that months, weeks and days come in order; that folde
 - A notes page goes in wherever a two-page layout would otherwise start on the right, and up to three more end the book. The cover is page 1.
 - A week has the number of the ISO week that holds most of its days.
 - An entry on the 31st, or on 29 February, goes on the last day of a month that's too short.
-- Entries that don't fit a day are shortened, and then counted, as in "+2 more".
+- Entries that don't fit a day are shortened, and then counted, as in "+2 more", or just "+2" in a narrow column.
 
 ## The code
 
