@@ -2,7 +2,9 @@
 import json
 import test_tabs { BrowserTab, open_tab, wait }
 import ../rules/block { Options }
+import ../rules/entry { Entry }
 import ../rules/samples { range }
+import ../rules/templates { templates }
 
 with test_tabs
 
@@ -49,4 +51,60 @@ test "deleting an entry doesn't delete another that has taken its id" {
 
   tab.click("Delete Payday")
   expect saved_plan(tab).entries.map(it => it.title).has("Choir")
+}
+
+// The kinds of control that replace a part of the plan, and the tool that has each.
+table Control | tool: Str {
+  date        | "Book"
+  usual_range | "Book"
+  choice      | "Book"
+  title       | "Book"
+  start_over  | "Book"
+  template    | "Layouts"
+  spread      | "Layouts"
+  drag        | "Layouts"
+  arrow       | "Layouts"
+  label       | "Layouts"
+  remove      | "Layouts"
+  reorder     | "Entries"
+  delete      | "Entries"
+}
+
+fn use_control(tab: BrowserTab, control: Control) {
+  if control is :arrow | :label | :remove { tab.click("Notes: To do block") }
+  if control == :spread { tab.click("Daily") }
+  match control {
+    :date => tab.type("First day", "2027-04-01")
+    :usual_range => tab.click("School year")
+    :choice => tab.type("Page size", "A4")
+    :title => tab.type("Cover title", "Mine")
+    :start_over => tab.click("Start over")
+    :template => tab.click("Compact")
+    :spread => tab.click("Two facing pages")
+    :drag => tab.drag("Monday block", "Friday block")
+    :arrow => tab.press("right")
+    :label => tab.type("Label", "Mine")
+    :remove => tab.click("Remove block")
+    :reorder => tab.drag("Turn to Book club", "Turn to Payday")
+    :delete => tab.click("Delete Payday")
+  }
+
+  wait(1s)
+}
+
+// Changes every part of the plan that those controls reach.
+fn rework(edit plan: Plan) {
+  (plan.range, plan.paper, plan.title) = (range("2028-02-01", "2028-02-29"), :letter, "Theirs")
+  plan.set_layout(templates(:weekly)[1].layout)
+  plan.set_layout(templates(:daily)[1].layout)
+  plan.entries = plan.entries.map(it => Entry { ..it, title: "Their {it.title}" })
+}
+
+test "no control replaces a part of the plan that its tab hasn't shown" {
+  set_time_limit(2m)
+  control = Control.all[each(0..Control.all.size)]
+  tab = open_tool(control.tool)
+  theirs = miss_a_save(tab, plan => rework(edit plan))
+  use_control(tab, control)
+  expect saved_plan(tab) == theirs
 }
