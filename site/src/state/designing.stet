@@ -34,7 +34,7 @@ live sample_subject: Subject = match @section {
 pub fn show(chosen: Section) { (@section, @selected) = (chosen, none) }
 pub fn select(index: Size?) { @selected = index }
 
-// Returns false, and says why, if the change would break one of the layout's rules.
+// Returns false, and says why, if the change isn't made, as when it would break a layout's rules.
 pub fn attempt(propose: fn() -> Layout fails Refusal, typed_in: Text? = none) -> ignorable Bool {
   proposed = propose() catch refusal {
     explain(refusal)
@@ -42,7 +42,6 @@ pub fn attempt(propose: fn() -> Layout fails Refusal, typed_in: Text? = none) ->
   }
 
   planner.change(plan => plan.set_layout(proposed), typed_in: typed_in)
-  true
 }
 
 // A held key can be refused many times a second, which needs only one notice.

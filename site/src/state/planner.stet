@@ -3,6 +3,7 @@ import locale
 import storage
 import time
 import extra/undo { History }
+import widgets/toasts
 import ../rules/plan { Plan }
 
 pub var today = locale.local_date(Clock.now()) else time.date(Clock.now())
@@ -20,26 +21,38 @@ pub live is_unreadable = @saved.is_unreadable
 pub live can_undo = @history.can_undo()
 pub live can_redo = @history.can_redo()
 
-pub fn change(make_change: fn(edit Plan), typed_in: Text? = none) {
-  @saved.read_again()
-  var changed = copy @current
+// A frozen tab doesn't hear of other tabs' saves.
+pub fn catch_up() { @saved.read_again() }
+
+// A change is made to the plan that's shown. If a newer one has been saved, the change could erase
+// work that this person hasn't seen, so it's refused, and this returns false.
+pub fn change(make_change: fn(edit Plan), typed_in: Text? = none) -> ignorable Bool {
+  shown = copy @current
+  var changed = copy shown
   make_change(edit changed)
-  if changed == @current { return }
+  if changed == shown { return true }
+
+  catch_up()
+  if @current != shown {
+    toasts.show("Another tab changed the design. Here it is, so try that again.", kind: :warning)
+    return false
+  }
 
   if typed_in is none or typed_in != @last_field { @history.record(@current) }
   @last_field = typed_in
   @saved.set(changed)
+  true
 }
 
 pub fn go_back() {
-  @saved.read_again()
+  catch_up()
   var earlier = copy @current
   if @history.undo(edit earlier) { @saved.set(earlier) }
   @last_field = none
 }
 
 pub fn go_forward() {
-  @saved.read_again()
+  catch_up()
   var later = copy @current
   if @history.redo(edit later) { @saved.set(later) }
   @last_field = none

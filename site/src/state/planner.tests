@@ -1,6 +1,6 @@
 // The ways that someone's work could be lost.
 import json
-import test_tabs { BrowserTab, open_tab, wait }
+import test_tabs { BrowserTab, css, open_tab, wait }
 import ../rules/block { Options }
 import ../rules/entry { Entry }
 import ../rules/samples { range }
@@ -39,7 +39,7 @@ test "looking at the dates doesn't erase those that this tab hadn't heard of" {
   theirs = miss_a_save(tab, plan => plan.range = range("2028-02-01", "2028-02-29"))
   tab.click("Book")
   wait(1s)
-  expect saved_plan(tab).range == theirs.range
+  expect saved_plan(tab).range == theirs.range and tab.count(css(".toast")) == 0
 }
 
 test "deleting an entry doesn't delete another that has taken its id" {
@@ -77,13 +77,13 @@ fn use_control(tab: BrowserTab, control: Control) {
     :date => tab.type("First day", "2027-04-01")
     :usual_range => tab.click("School year")
     :choice => tab.type("Page size", "A4")
-    :title => tab.type("Cover title", "Mine")
+    :title => tab.press_in("Cover title", "x")
     :start_over => tab.click("Start over")
     :template => tab.click("Compact")
     :spread => tab.click("Two facing pages")
     :drag => tab.drag("Monday block", "Friday block")
     :arrow => tab.press("right")
-    :label => tab.type("Label", "Mine")
+    :label => tab.press_in("Label", "x")
     :remove => tab.click("Remove block")
     :reorder => tab.drag("Turn to Book club", "Turn to Payday")
     :delete => tab.click("Delete Payday")
@@ -107,4 +107,37 @@ test "no control replaces a part of the plan that its tab hasn't shown" {
   theirs = miss_a_save(tab, plan => rework(edit plan))
   use_control(tab, control)
   expect saved_plan(tab) == theirs
+  expect tab.count(css(".toast")) == 1 and tab.has_text(css(".toast"), "Another tab")
+}
+
+test "a tab whose change was refused shows the newer plan, and takes the change the next time" {
+  tab = open_tool("Book")
+  theirs = miss_a_save(tab, plan => plan.title = "Theirs")
+  tab.type("Last day", "2027-04-30")
+  wait(1s)
+  expect tab.value("Cover title") == "Theirs" and saved_plan(tab) == theirs
+
+  // The date is still in its field, so leaving the field tries it again.
+  tab.focus("Cover title")
+  expect saved_plan(tab).range == range("2027-03-01", "2027-04-30")
+  expect saved_plan(tab).title == "Theirs"
+}
+
+test "an entry that's saved in a tab that missed a save is added to the newer plan" {
+  tab = open_tool("Entries")
+  tab.click("Edit Payday")
+  tab.type("Name", "Wages")
+  theirs = miss_a_save(tab, plan => rework(edit plan))
+  tab.click("Save entry")
+  titles = saved_plan(tab).entries.map(it => it.title)
+  expect titles == theirs.entries.map(it => it.title) + ["Wages"]
+}
+
+test "changes that can't be saved still add up, and the page says that they aren't saved" {
+  tab = open_tool("Book")
+  tab.set_storage_full(true)
+  tab.type("Cover title", "Mine")
+  tab.type("Page size", "A4")
+  expect tab.value("Cover title") == "Mine" and tab.count(css(".paper-a4")) == 1
+  expect tab.has_text(css("body"), "couldn't be saved")
 }

@@ -42,6 +42,7 @@ fn replace_plan(replacement: Plan) {
     return
   }
 
-  planner.change(it => it = replacement)
-  toasts.show("The design has been replaced. Undo brings the last one back.")
+  if planner.change(it => it = replacement) {
+    toasts.show("The design has been replaced. Undo brings the last one back.")
+  }
 }

@@ -20,6 +20,9 @@ pub view EntryDialog(original: Entry?, on.close) {
 
   fn save() {
     repeat = @draft.repeat() else return
+
+    // Saving an entry erases no other, so it can go into a plan that this tab hasn't shown.
+    planner.catch_up()
     planner.change(
       plan => plan.put_entry(original, @draft.title.trim(), repeat, @draft.is_on_months)
     )
