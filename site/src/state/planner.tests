@@ -141,3 +141,14 @@ test "changes that can't be saved still add up, and the page says that they aren
   expect tab.value("Cover title") == "Mine" and tab.count(css(".paper-a4")) == 1
   expect tab.has_text(css("body"), "couldn't be saved")
 }
+
+test "Undo brings back a list of habits that was typed over later" {
+  tab = open_tool("Layouts")
+  tab.click("Habit grid: Habits block")
+  tab.type("Habits, one to a line", "Floss\nStretch")
+  tab.click("Book")
+  tab.click("Layouts")
+  tab.type("Habits, one to a line", "x")
+  tab.click("Undo")
+  expect tab.value("Habits, one to a line") == "Floss\nStretch"
+}
