@@ -152,3 +152,25 @@ test "Undo brings back a list of habits that was typed over later" {
   tab.click("Undo")
   expect tab.value("Habits, one to a line") == "Floss\nStretch"
 }
+
+test "Undo stops at each text that a field was left with" {
+  set_time_limit(2m)
+  field = each("Cover title", "Label", "Habits, one to a line")
+  tool = if field == "Cover title" { "Book" } else { "Layouts" }
+  elsewhere = each(tool, "Entries")
+  tab = open_tool(tool)
+  if tool == "Layouts" { tab.click("Habit grid: Habits block") }
+
+  var left_with = List<Text>()
+  for text in ["Ab", "", "Cd"] {
+    left_with.push(tab.value(field))
+    tab.type(field, text)
+    tab.click(elsewhere)
+    tab.click(tool)
+  }
+
+  for text in reverse left_with {
+    tab.click("Undo")
+    expect tab.value(field) == text
+  }
+}
