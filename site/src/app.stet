@@ -44,6 +44,7 @@ view Page() {
     style.--page-width={@plan.paper.width}
     style.--page-height={@plan.paper.height}
     on.keydown={if @listener.press(event, commands) is some(shortcut) { run(shortcut) }}
+    on.focusin={planner.end_typing()}
   >
     <div class="studio">
       <TopBar/>

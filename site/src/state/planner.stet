@@ -44,6 +44,9 @@ pub fn change(make_change: fn(edit Plan), typed_in: Text? = none) -> ignorable B
   true
 }
 
+// A run of typing ends when the focus moves.
+pub fn end_typing() { @last_field = none }
+
 pub fn go_back() {
   catch_up()
   var earlier = copy @current
