@@ -53,9 +53,9 @@ function connect(browser) {
   };
 }
 
-// Each tab has storage of its own, so it starts as a first visit does.
-async function openTab(send, url) {
-  const { browserContextId } = await send("Target.createBrowserContext");
+// A private tab has storage of its own, in memory, so it starts as a first visit does.
+async function openTab(send, url, { isPrivate = true } = {}) {
+  const { browserContextId } = isPrivate ? await send("Target.createBrowserContext") : {};
   const { targetId } = await send("Target.createTarget", { url: "about:blank", browserContextId });
   const { sessionId } = await send("Target.attachToTarget", { targetId, flatten: true });
   await send("Page.navigate", { url }, sessionId);
@@ -85,23 +85,40 @@ async function openTab(send, url) {
   return { run, waitUntil, printToPdf };
 }
 
-// Passes `work` a function that opens the site in a new tab.
-export async function withSite(work) {
-  const url = await serve(process.env.SITE);
-  const profile = await mkdtemp(join(tmpdir(), "planner-"));
+function startChromium(profile) {
   const flags = ["--headless", "--remote-debugging-pipe", "--disable-background-networking"];
   if (process.env.STET_NO_BROWSER_SANDBOX === "1") flags.push("--no-sandbox");
   const browser = spawn(findChromium(), [...flags, `--user-data-dir=${profile}`], {
     stdio: ["ignore", "ignore", "ignore", "pipe", "pipe"],
     timeout: timeLimit,
+    detached: true,
   });
 
-  const [send, exited] = [connect(browser), once(browser, "exit")];
-  try {
-    await work(() => openTab(send, url));
-  } finally {
-    browser.kill();
+  // This kills the browser's helper processes with it, so none of them can finish a save.
+  const exited = once(browser, "exit");
+  async function kill() {
+    if (browser.exitCode === null && !browser.signalCode) process.kill(-browser.pid, "SIGKILL");
     await exited;
+  }
+
+  return { send: connect(browser), kill };
+}
+
+// Passes `work` a function that opens the site in a new tab, and one that kills the browser and
+// starts it again.
+export async function withSite(work) {
+  const url = await serve(process.env.SITE);
+  const profile = await mkdtemp(join(tmpdir(), "planner-"));
+  let browser = startChromium(profile);
+  async function crash() {
+    await browser.kill();
+    browser = startChromium(profile);
+  }
+
+  try {
+    await work((options) => openTab(browser.send, url, options), crash);
+  } finally {
+    await browser.kill();
     await rm(profile, { recursive: true, force: true, maxRetries: 10 });
   }
 }
