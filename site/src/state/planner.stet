@@ -13,11 +13,17 @@ var history = History<Plan>.new(max_steps: 200)
 // The field that made the latest change, if it was typed. Undo takes back a run of typing at once.
 var last_field: Text? = none
 
-live saved = storage.slot("plan", Plan.starter(@today), on.outside_change: forget_history())
+// Unlike the usual area, `:unsent` outlasts a crash of the browser.
+live saved =
+  storage.slot("plan", Plan.starter(@today), area: :unsent, on.outside_change: forget_history())
 
-pub live current = @saved.value
+// Earlier versions of the page saved here. Their plan is used until this one has saved.
+live inherited = storage.slot("plan", Plan.starter(@today))
+live has_saved = @saved.found is not none or @saved.is_unreadable
+
+pub live current = if @has_saved { @saved.value } else { @inherited.value }
 pub live book = @current.book()
-pub live is_unreadable = @saved.is_unreadable
+pub live is_unreadable = if @has_saved { @saved.is_unreadable } else { @inherited.is_unreadable }
 pub live can_undo = @history.can_undo()
 pub live can_redo = @history.can_redo()
 

@@ -1,14 +1,14 @@
 // The ways that someone's work could be lost.
 import json
-import test_tabs { BrowserTab, css, open_tab, wait }
+import test_tabs { BrowserTab, css, open_blank_tab, open_tab, wait }
 import ../rules/block { Options }
 import ../rules/entry { Entry }
-import ../rules/samples { range }
+import ../rules/samples { date, range }
 import ../rules/templates { templates }
 
 with test_tabs
 
-fn saved_plan(tab: BrowserTab) -> Plan { json.decode<Plan>(tab.stored(:local, "plan") else "") }
+fn saved_plan(tab: BrowserTab) -> Plan { json.decode<Plan>(tab.stored(:unsent, "plan") else "") }
 
 // Opens a tab that has saved a plan, at one of its tools.
 fn open_tool(name: Str) -> BrowserTab {
@@ -22,7 +22,7 @@ fn open_tool(name: Str) -> BrowserTab {
 fn miss_a_save(tab: BrowserTab, make_change: fn(edit Plan)) -> Plan {
   var theirs = saved_plan(tab)
   make_change(edit theirs)
-  tab.store(:local, "plan", json.encode(theirs), is_heard: false)
+  tab.store(:unsent, "plan", json.encode(theirs), is_heard: false)
   theirs
 }
 
@@ -173,4 +173,19 @@ test "Undo stops at each text that a field was left with" {
     tab.click("Undo")
     expect tab.value(field) == text
   }
+}
+
+test "a plan that an earlier version saved is carried on" {
+  tab = open_blank_tab()
+  var earlier = Plan.starter(date("2027-01-01"))
+  rework(edit earlier)
+  tab.store(:local, "plan", json.encode(earlier))
+  tab.visit("/")
+  tab.type("Cover title", "Mine")
+  expect saved_plan(tab) == Plan { ..earlier, title: "Mine" }
+  tab.click("Undo")
+  expect saved_plan(tab) == earlier
+  tab.click("Redo")
+  tab.reload()
+  expect tab.value("Cover title") == "Mine"
 }

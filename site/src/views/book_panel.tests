@@ -122,7 +122,7 @@ test "two tabs keep each other's changes, and Undo can't erase them" {
 
 test "a damaged save gives a new planner, and says so" {
   tab = open_tab("/")
-  tab.store(:local, "plan", `{"title":`)
+  tab.store(each(:unsent, :local), "plan", `{"title":`)
   tab.reload()
   expect tab.has_text(css(".alert"), "couldn't be read") and totals(tab) == "365 53 12 136"
 }
@@ -132,8 +132,8 @@ test "a tab that missed another's change doesn't erase it by an edit, Undo or Re
   tab.click("School year")
   tab.click("3 months")
   tab.click("Undo")
-  theirs = (tab.stored(:local, "plan") else "").replace("My Planner", "Spring")
-  tab.store(:local, "plan", theirs, is_heard: false)
+  theirs = (tab.stored(:unsent, "plan") else "").replace("My Planner", "Spring")
+  tab.store(:unsent, "plan", theirs, is_heard: false)
   tab.click(each("Forest", "Undo", "Redo"))
   tab.reload()
   expect tab.value("Cover title") == "Spring"

@@ -14,7 +14,7 @@ fn open_designer() -> BrowserTab {
 
 // The saved frames of the weekly layout, whose first seven are the days.
 fn frames(tab: BrowserTab) -> List<Frame> {
-  json.decode<Plan>(tab.stored(:local, "plan") else "").weekly.blocks.map(it => it.frame)
+  json.decode<Plan>(tab.stored(:unsent, "plan") else "").weekly.blocks.map(it => it.frame)
 }
 
 // Pulls Monday's bottom corner down by some rows, and keeps hold of it. Monday has four rows.
