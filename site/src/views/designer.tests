@@ -103,3 +103,18 @@ test "each arrow key goes its own way" {
   for key in ["shift+up", "shift+left", "down", "right", "left"] { tab.press(key) }
   expect frames(tab)[0] == Frame(0, 3, 11, 3)
 }
+
+test "an arrow key takes a day across the fold" {
+  tab = open_designer()
+  tab.click("Compact")
+  tab.click("Two facing pages")
+  tab.press_in("Tuesday block", "right")
+  expect frames(tab)[1] == Frame(12, 2, 6, 4)
+}
+
+test "an arrow key swaps two days that can't shrink" {
+  tab = open_designer()
+  tab.click("Columns")
+  tab.press_in("Monday block", "right")
+  expect frames(tab)[..2] == [Frame(6, 2, 3, 12), Frame(3, 2, 3, 12)]
+}
