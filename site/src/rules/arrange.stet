@@ -26,6 +26,11 @@ pub fn dragged(from: Layout, index: Size, grip: Grip, across: Int, down: Int) ->
   }
 }
 
+// Moves or resizes a block as an arrow key does.
+pub fn nudged(from: Layout, index: Size, grip: Grip, across: Int, down: Int) -> Layout {
+  dragged(from, index, grip, across, down)
+}
+
 // The edges of the layout stop the drag.
 fn dragged_frame(within: Layout, frame: Frame, grip: Grip, across: Int, down: Int) -> Frame? {
   var x = across, y = down

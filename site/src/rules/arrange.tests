@@ -1,3 +1,4 @@
+import ./block { Section }
 import ./templates { templates }
 
 fn notes(frames: [Frame]) -> Layout {
@@ -52,4 +53,40 @@ test "a new block takes its room from the notes, even if another block is larger
 
   expect frames(with_new(full, :agenda))
     == [Frame(0, 0, 12, 12), Frame(0, 12, 12, 3), Frame(0, 15, 12, 3)]
+}
+
+test "the arrow keys take a lone block wherever a drag can" (
+  start: (u8, u8),
+  size: (u8, u8),
+  drag: (i8, i8),
+) {
+  (left, top) = (start.0 % 11, start.1 % 17)
+  frame = Frame(left, top, 2 + size.0 % (11 - left), 2 + size.1 % (17 - top))
+  home = notes([frame]).with_spread(true)
+  away = dragged(home, 0, :body, drag.0 % 24, drag.1 % 18) catch _ { return }
+  expect walked(home, away) == away and walked(away, home) == home
+}
+
+// Presses the arrows that lead toward a goal, as many times as the grid has columns.
+fn walked(take from: Layout, goal: Layout) -> Layout {
+  for _ in 0..24 {
+    (here, there) = (frames(from)[0], frames(goal)[0])
+    from = nudged(from, 0, :body, (there.left - here.left).clamp(-1, 1), 0)
+    from = nudged(from, 0, :body, 0, (there.top - here.top).clamp(-1, 1))
+  }
+
+  from
+}
+
+test "in a full layout, an arrow key is refused only where no drag that way would work" {
+  (across, down) = each((1, 0), (-1, 0), (0, 1), (0, -1))
+  for template in Section.all.flat_map(section => templates(section)) {
+    for index in 0..template.layout.blocks.size {
+      _ = nudged(template.layout, index, :body, across, down) catch _ {
+        for cells in 1..=24 {
+          expect dragged(template.layout, index, :body, cells * across, cells * down) fails _
+        }
+      }
+    }
+  }
 }

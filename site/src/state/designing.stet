@@ -76,5 +76,5 @@ pub fn set_options(index: Size, options: Options, typed_in: Str? = none) {
 
 pub fn nudge(index: Size, grip: arrange.Grip, across: Int, down: Int) {
   @selected = index
-  attempt(() => arrange.dragged(@edited, index, grip, across, down))
+  attempt(() => arrange.nudged(@edited, index, grip, across, down))
 }
