@@ -26,9 +26,17 @@ pub fn dragged(from: Layout, index: Size, grip: Grip, across: Int, down: Int) ->
   }
 }
 
-// Moves or resizes a block as an arrow key does.
+// Moves or resizes a block as an arrow key does. If a block can't move by one cell, it goes on to
+// the first place that takes it, as when it crosses the fold or changes places with a neighbor.
 pub fn nudged(from: Layout, index: Size, grip: Grip, across: Int, down: Int) -> Layout {
-  dragged(from, index, grip, across, down)
+  dragged(from, index, grip, across, down) catch refusal {
+    if grip != :body { fail refusal }
+    for cells in 2..=2 * page_columns {
+      return dragged(from, index, grip, cells * across, cells * down) catch _ { continue }
+    }
+
+    fail refusal
+  }
 }
 
 // The edges of the layout stop the drag.

@@ -32,7 +32,7 @@ test "a neighbor keeps its largest side, right up to the block that came in" {
   expect frames(dragged(pair, 0, :body, 5, 14))[1] == Frame(0, 6, 12, 8)
 }
 
-test "a block that's dropped on another changes places with it, but a nudge doesn't" {
+test "a block that's dropped on another changes places with it, but not if it only grazes it" {
   pair = notes([Frame(0, 0, 12, 6), Frame(0, 6, 12, 2)])
   expect frames(dragged(pair, 0, :body, 0, 6)) == [Frame(0, 6, 12, 2), Frame(0, 0, 12, 6)]
   expect dragged(pair, 0, :body, 0, 1) fails Refusal.no_room
