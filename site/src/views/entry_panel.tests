@@ -107,3 +107,10 @@ test "deleting every entry leaves the days blank, and Undo brings one back" {
   tab.click("Turn to Water the plants")
   expect tab.texts(css(".text-entry, .text-folio")) == ["6", "Water the plants", "7"]
 }
+
+test "an entry that's too many weeks apart says how many it can be" {
+  tab = open_entries()
+  start_entry(tab, "Eye test", "Every few weeks")
+  tab.type("Weeks apart", "104")
+  expect tab.has_text(css(".preview"), "1 to 52 weeks")
+}
