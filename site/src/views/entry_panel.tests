@@ -114,3 +114,25 @@ test "an entry that's too many weeks apart says how many it can be" {
   tab.type("Weeks apart", "104")
   expect tab.has_text(css(".preview"), "1 to 52 weeks")
 }
+
+test "whichever field keeps an entry from being saved, the form says what that field takes" {
+  tab = open_entries()
+  start_entry(tab, "Eye test", "Just once")
+  for (pattern, field, too_large, advice) in [
+    ("Just once", "Date", "3000-01-01", "1900 to 2999"),
+    ("Every few weeks", "Starting on", "3000-01-01", "1900 to 2999"),
+    ("Every few weeks", "Weeks apart", "53", "1 to 52 weeks"),
+    ("Monthly, on a date", "Day of the month", "32", "day that the month has"),
+    ("Yearly, on a date", "Day of the month", "32", "day that the month has"),
+  ] {
+    tab.type("Repeats", pattern)
+    good = tab.value(field)
+    for bad in [too_large, ""] {
+      tab.type(field, bad)
+      expect tab.is_disabled("Save entry") and tab.has_text(css(".preview"), advice)
+    }
+
+    tab.type(field, good)
+    expect not tab.is_disabled("Save entry")
+  }
+}
