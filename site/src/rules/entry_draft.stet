@@ -77,6 +77,15 @@ pub fn EntryDraft.repeat(self) -> Repeat? {
   }
 }
 
+// What to ask for while `repeat` gives none.
+pub fn EntryDraft.advice(self) -> Text {
+  match @pattern {
+    :every_few_weeks if @weeks is none => "Choose from 1 to 52 weeks."
+    :once | :every_few_weeks => "Choose a date in the years 1900 to 2999."
+    else => "Choose a day that the month has."
+  }
+}
+
 fn EntryDraft.start_day(self) -> PlannerDay? { PlannerDay.of((try @start).day_number()) }
 
 test "opening an entry's form doesn't change how it repeats" (original: Entry, start: Date) {

@@ -1,7 +1,7 @@
 // The form for a new entry or an old one, which shows the dates that it will fall on.
 import widgets/dialog { AlertDialog }
 import ../rules/calendar { Weekday, date_of, date_text, month_name, weekday_of }
-import ../rules/entry { Entry, Ordinal, Repeat }
+import ../rules/entry { Entry, Ordinal }
 import ../rules/entry_draft { EntryDraft, Pattern }
 import ../state/planner
 import ../state/reading
@@ -46,7 +46,7 @@ pub view EntryDialog(original: Entry?, on.close) {
       <label>
         <input type="checkbox" checked={edit @draft.is_on_months}/>"Show it on the calendars too"
       </label>
-      <Preview repeat={@draft.repeat()}/>
+      <Preview draft={@draft}/>
       <footer>
         <button type="button" on.click={on.close()}>"Cancel"</button>
         <button class="primary" disabled={@draft.title.is_blank() or @draft.repeat() is none}>
@@ -98,9 +98,9 @@ view PatternFields(edit draft: EntryDraft) {
   </div>
 }
 
-view Preview(repeat: Repeat?) {
+view Preview(draft: EntryDraft) {
   <div class="preview" role="status">
-    if repeat is some(chosen) {
+    if draft.repeat() is some(chosen) {
       days = chosen.days_in(planner.current.range)
       first =
         days[..min(days.size, dates_shown)].map(day => "{weekday_of(day).short()} {date_text(day)}")
@@ -116,7 +116,7 @@ view Preview(repeat: Repeat?) {
         <small>"In a month that's too short, it goes on the last day."</small>
       }
     } else {
-      <strong>"Fill in a real date to see where it falls."</strong>
+      <strong>{draft.advice()}</strong>
     }
   </div>
 }
