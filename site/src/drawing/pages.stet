@@ -34,6 +34,9 @@ pub fn draw_page(scene: Scene) -> Sketch {
     }
   }
 
+  // A reference is only true if the page bears the number that it has in the book.
+  claim if scene.subject() != :cover { result.is_numbered(scene.number) }
+
   var sketch = Sketch {}
   match scene.subject() {
     :cover => draw_cover(edit sketch, scene)
@@ -92,6 +95,7 @@ fn related(scene: Scene) -> List<(Text, Subject)> {
 // The page's number goes in its outer corner, and its references run up to the inner one.
 fn draw_footer(edit sketch: Sketch, scene: Scene) {
   claim sketch.adds_no_date_to(old sketch)
+  claim sketch.is_numbered(scene.number)
 
   footer = scene.body().trim(bottom: -7.5).bottom_strip(4.0)
   sketch.write("{scene.number}", :folio, footer, align: if scene.is_left() { :start } else { :end })

@@ -16,7 +16,12 @@ pub data Scene { plan: read Plan, book: read Book, number: Int }
 
 pub fn Scene.page(self) -> Page { @book.pages[@number - 1] }
 pub fn Scene.subject(self) -> Subject { @page().subject }
-pub fn Scene.is_left(self) -> Bool { is_left_page(@number) }
+
+pub fn Scene.is_left(self) -> Bool {
+  claim result == (@number % 2 == 0)
+
+  is_left_page(@number)
+}
 
 pub fn Scene.sheet(self) -> Area {
   Area { x: 0.0, y: 0.0, width: @plan.paper.width, height: @plan.paper.height }

@@ -70,7 +70,9 @@ pub fn Sketch.write(
   }
 
   claim if not text.is_empty() {
-    any label in @labels { label.link == link and label.text == text }
+    any label in @labels {
+      label.link == link and label.text == text and label.style == style
+    }
   }
 
   if text.is_empty() { return }
@@ -85,6 +87,10 @@ pub fn Sketch.texts(self, style: Style) -> List<Text> {
 // Whether "p. 12", say, is written somewhere as a link to page 12.
 pub spec fn Sketch.points_to(self, page: Int) -> Bool {
   any label in @labels { label.link == page and label.text == "p. {page}" }
+}
+
+pub spec fn Sketch.is_numbered(self, page: Int) -> Bool {
+  any label in @labels { label.style == :folio and label.text == "{page}" }
 }
 
 // Whether all that was written earlier is still there.

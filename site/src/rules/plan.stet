@@ -147,6 +147,9 @@ pub fn Plan.put_entry(edit self, original: Entry?, title: Str, repeat: Repeat, i
   // No other entry is lost, changed or moved.
   claim every i, other in old @entries { other == original or @entries.get(i) == other }
 
+  // An edit leaves no second copy of its entry.
+  claim if old @entries.any(it => it == original) { @entries.size == old @entries.size }
+
   if @entries.find_where(it => it == original) is some(index) {
     @entries[index] = Entry { id: @entries[index].id, title, repeat, is_on_months }
     return

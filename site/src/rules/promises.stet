@@ -48,7 +48,7 @@ pub proof fn every_date_appears_once(plan: Plan, day: PlannerDay) {
   sum_of_one(book.pages, at, page => times_printed(day, page, weekly, plan.range))
 }
 
-// Nothing else on a weekly page lists dates.
+// A weekly layout has none of the other blocks that list dates.
 pub proof fn weeks_have_no_other_dates(plan: Plan) {
   claim every block in plan.weekly.blocks { block.kind is not :calendar | :small_month | :agenda }
 }
@@ -83,6 +83,19 @@ pub proof fn spreads_start_on_the_left(plan: Plan) {
         and plan.layout(section).is_spread
         and page.part != :second_half {
       (i + 1) % 2 == 0 and pages.get(i + 1) == Page { subject: page.subject, part: :second_half }
+    }
+  }
+}
+
+// No page is about dates that the plan doesn't have.
+pub proof fn pages_keep_to_the_range(plan: Plan) {
+  spec range = plan.range
+  claim every page in plan.book().pages {
+    match page.subject {
+      :month(month) => range.first <= month.last_day() and month.first_day() <= range.last
+      :week(week) => range.first < week + 7 and week <= range.last
+      :day(day) => range.first <= day <= range.last
+      :cover | :overview(_) | :notes => true
     }
   }
 }
