@@ -1,5 +1,6 @@
 // Fits text into a width. Nothing is measured in the browser, so the screen and the paper break
-// their lines alike. The widths are those of Helvetica and Arial, rounded up.
+// their lines alike. The widths are roughly those of Helvetica and Arial. Most are rounded up, but
+// a few wide letters, such as O, @ and Ж, take more room than they're given.
 
 // In hundredths of the font's size.
 table advance(letter: Char) -> Int {
