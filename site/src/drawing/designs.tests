@@ -6,7 +6,7 @@ import ../rules/entry { Entry }
 import ../rules/layout { Layout }
 import ../rules/outline { Straddle }
 import ../rules/plan { Paper, Plan }
-import ../rules/samples { day }
+import ../rules/samples { date, day }
 import ../rules/templates { templates }
 
 pub type Step = Int where -12 <= it <= 12
@@ -79,4 +79,20 @@ fn entries_from(first: Int) -> List<Entry> {
     Entry { id: 5, title: "C", repeat: :monthly_date(31) },
     Entry { id: 6, title: "F", repeat: :monthly_weekday(:last, :friday) },
   ]
+}
+
+// 2027 on A5 with the Compact month, and just these entries, each on a date in November. That's
+// page 112, and each of its days has five lines.
+pub fn compact_november(entries: [(Int, Str)]) -> Plan {
+  var plan = Plan {
+    ..Plan.starter(date("2027-01-01")),
+    monthly: templates(:monthly)[2].layout,
+    entries: [],
+  }
+
+  for (number, title) in entries {
+    plan.put_entry(none, title, :once(day("2027-10-31") + number), true)
+  }
+
+  plan
 }

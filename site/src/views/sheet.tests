@@ -1,6 +1,8 @@
 // The proofs and the proofreading end at a page's sketch. This checks that the browser shows it.
+import json
 import test_tabs { BrowserTab, css, open_tab }
 import ../drawing/area { Area }
+import ../drawing/designs { compact_november }
 import ../rules/samples { date }
 
 with test_tabs
@@ -43,5 +45,18 @@ test "a page shows each text, shape and line of its sketch, in its place" {
     for pen in Pen.all {
       expect tab.attribute(css("{side} .pen-{pen.name}"), "d") == drawn.path(pen)
     }
+  }
+}
+
+test "an entry of wide letters ends inside its day" {
+  (number, letter) = each((17, "W"), (18, "Ж"), (23, "@"))
+  tab = open_tab("/")
+  tab.store(:unsent, "plan", json.encode(compact_november([(number, letter.repeat(16))])))
+  tab.click("November 2027")
+
+  // The month starts on a Monday, whose column is 20 millimeters from the edge and 16.5 wide.
+  left = 20.0 + 16.5 * F64((number - 1) % 7)
+  for line in areas_on(tab, ".left", ".text-entry") {
+    expect left < line.x and line.right() < left + 16.5
   }
 }
