@@ -1,16 +1,45 @@
 // Fits text into a width. Nothing is measured in the browser, so the screen and the paper break
-// their lines alike. The widths are roughly those of Helvetica and Arial. Most are rounded up, but
-// a few wide letters, such as O, @ and Ж, take more room than they're given.
+// their lines alike.
 
-// In hundredths of the font's size.
-table advance(letter: Char) -> Int {
-  'i' or 'j' or 'l' or 'f' or 't' or 'I' or ' ' or '.' or ',' or ':' or '\'' or '·' => 28
-  'r' or '-' or '(' or ')' => 34
-  'm' or 'M' or 'W' or '%' => 92
-  'w' or '&' or 'A'..='Z'  => 74
-  '!'..='~'                => 56
-  '¡'..='ӿ'                => 74
-  else                     => 120
+// The room that letters take in Helvetica and Arial, upright or italic, in hundredths of the font's
+// size. Each is rounded up, far enough that a style's `spread` covers its bold and serif forms.
+// test/letter_widths.mjs checks all that `advance` gives against the browser.
+const letters_by_width: List<(Int, Text)> = [
+  (26, "ijlįĵĺļłſΐίιϊіј"),
+  (29, "'ìíîïĩīĭıїỉị"),
+  (32, " ,./I\\ft|¦·ÌÍÎÏĨĪĬĮİţŧțΙΪІЇ‘’‚\u{a0}"),
+  (37, "!()-:;[]`r¡¨²³´¸¹ľŕŗřỈỊ‐‑‹›"),
+  (44, "\{}ª°ºŀťτѓґ•"),
+  (48, "\"*Ίέεζξзкќ"),
+  (51, "cksvxyzçýÿćĉċčĳķśŝşšŷźżžșγκλνςгсухѕўҐỳ“”„"),
+  (56, "#$0123456789J_abdeghnopqu¢£¤¥§«¯±¶»àáâãäåèéêëðñòóôõö÷ùúûüþāăąđēĕėęěĝğġģĥ"),
+  (56, "ħĴĸńņňŋōŏőũūŭůűųήΰδηθουχϋόύЃЈГавеийнопрчьэяѐёђєћџ–€"),
+  (59, "+<=>^~¬µ×Γάαβμρбдлцѝ−"),
+  (62, "?FLTZ¿ßøĹĻĽĿŁŢŤŦŹŻŽơȚΖΣΤЌЗКТғқҮүҰұәө"),
+  (62, "ạảấầẩẫậắằẳẵặẹẻẽếềểễệọỏốồổỗộớờởỡợỴỵỶỷỸỹ"),
+  (67, "EPSVXYÈÉÊËÝÞďĒĔĖĘĚŉŚŜŞŠŶŸưȘΕΛΞΡΥΧΫσφЀЁЅЎЕРУХъңһẸẺẼẾỀỂỄỆụủứừửữựỲ"),
+  (69, "ABKÀÁÂÃÄÅĀĂĄĶΆΑΒΔΚАБВЛЧЬжмҒҺẠẢẤẦẨẪẬẮẰẲẴẶ"),
+  (73, "&CDHNRUwÇÐÑÙÚÛÜĆĈĊČĎĐĤĦŃŅŇŊŔŖŘŨŪŬŮŰŲŵΗΝΠπψЄЍЏДИЙНПСЭЯҚ"),
+  (78, "GOQ©®ÒÓÔÕÖØĜĞĠĢĲŌŎŐΘΟΩОЦыюҢỤỦ"),
+  (84, "Mm¼½¾ΈΌΏΜΦΨωώМФЪтфшњӘӨỌỎỐỒỔỖỘ"),
+  (89, "%æƯΉΎЂЋщỨỪỬỮỰ"),
+  (95, "WœŴƠЖШЩЫљỚỜỞỠỢ"),
+  (102, "@ÆŒЊ—…™"),
+  (109, "ЉЮ№"),
+  (145, "ǄǅǱǲꙬꚘꜲꜴꝎ"),
+]
+
+const widths = Map.of(
+  letters_by_width.flat_map(((width, letters)) => letters.chars.list().map(it => (it, width))),
+  pair => pair,
+)
+
+fn advance(letter: Char) -> Int {
+  widths.get(letter) else match letter {
+    '\u{300}'..='\u{36f}' => 37  // An accent can widen the letter that it's on.
+    '\u{2190}'..='\u{2bff}' | '\u{1f000}'..='\u{1faff}' => 125  // These are symbols and emoji.
+    else => 120
+  }
 }
 
 pub fn width_of(text: Str, size: F64) -> F64 {

@@ -9,7 +9,7 @@ pub type Align = start | middle | end
 // `spread` is how much wider than plain text the style's weight and spacing make it.
 pub table Style | size: F64 | spread: F64 {
   year          | 32.0      | 1.05
-  title         | 9.0       | 1.08
+  title         | 9.0       | 1.1
   subtitle      | 4.2       | 1.08
   caption       | 2.4       | 1.2
   date          | 3.4       | 1.1

@@ -31,6 +31,9 @@ path { fill: none; stroke: var(--pale); stroke-width: 0.15; }
 
 text { fill: var(--black); }
 
+/* These are fitted closely, letter by letter, and kerning would widen some pairs. */
+.text-entry, .text-figure, .text-caption { font-kerning: none; }
+
 .text-year, .text-title, .text-subtitle, .text-date, .text-folio {
   font-family: var(--display-font);
   font-variant-numeric: lining-nums;
