@@ -3,6 +3,7 @@ import ../rules/outline { Straddle }
 import ../rules/plan { Plan }
 import ../rules/samples { date, day, range }
 import ../rules/templates { templates }
+import ./designs { compact_november }
 
 fn starter() -> Plan { Plan.starter(date("2027-01-01")) }
 
@@ -164,4 +165,32 @@ test "the cover has no dots for the days outside the range" {
 test "a notes page is dotted" {
   last = drawn(starter(), 136)
   expect last.texts(:caption) == ["NOTES"] and last.strokes.count(it => it.pen == :dots) == 36
+}
+
+// The lines of a day in the Compact November, with a space before those that are indented.
+fn november_lines(number: Int, titles: [Text]) -> List<Text> {
+  november = drawn(compact_november(titles.map(title => (number, Str(title)))), 112)
+  lines = november.labels.filter(it => it.style == :entry)
+  expect november.texts(:title) == ["November"] and lines.all(it => it.size == Style.entry.size)
+  lines.map(it => if it.x() > lines[0].x() { " {it.text}" } else { it.text })
+}
+
+test "a day's spare lines go to the entry that needs them" {
+  long = "Parent-teacher conference"
+  expect november_lines(9, [long]) == ["Parent-", " teacher", " conference"]
+  expect november_lines(9, [long, "Gym", "Piano"])
+    == ["Parent-", " teacher", " conference", "Gym", "Piano"]
+  expect november_lines(9, [long, "Gym", "Piano", "Rent"])
+    == ["Parent-", " teacher c…", "Gym", "Piano", "Rent"]
+  expect november_lines(16, ["Gym", "Piano", "Rent", "Bins", "Vet", "Tax"])
+    == ["Gym", "Piano", "Rent", "Bins", "+2 more"]
+}
+
+test "a word that's wider than its day is printed whole" {
+  expect november_lines(11, ["Geburtstagsfeier"]) == ["Geburtstag-", " sfeier"]
+  expect november_lines(10, ["おばあちゃんの誕生日"]) == ["おばあちゃ", " んの誕生", " 日"]
+  expect november_lines(25, ["Thanksgiving"]) == ["Thanksgiving"]
+  expect november_lines(17, ["W".repeat(16)]) == ["WWWWW-", " WWWWW-", " WWWWW-", " W"]
+  expect november_lines(18, ["Ж".repeat(16)]) == ["ЖЖЖЖЖ-", " ЖЖЖЖЖ-", " ЖЖЖЖЖ-", " Ж"]
+  expect november_lines(23, ["@".repeat(16)]) == ["@@@@@", " @@@@@", " @@@@@", " @"]
 }
