@@ -1,5 +1,6 @@
 // Fits text into a width. Nothing is measured in the browser, so the screen and the paper break
 // their lines alike.
+import unicode
 
 // The room that letters take in Helvetica and Arial, upright or italic, in hundredths of the font's
 // size. Each is rounded up, far enough that a style's `spread` covers its bold and serif forms.
@@ -52,14 +53,15 @@ pub fn width_of(text: Str, size: F64) -> F64 {
 pub fn shortened(text: Str, size: F64, width: F64) -> Text {
   if width_of(text, size) <= width { return text }
   var kept = ""
-  for letter in text.chars {
-    if width_of("{kept}{letter}…", size) > width { break }
-    kept.push_char(letter)
+  for character in unicode.graphemes(text) {
+    if width_of("{kept}{character}…", size) > width { break }
+    kept.add(character)
   }
 
   "{kept.trim()}…"
 }
 
+// Breaks only at spaces, as the cover's title does.
 pub fn wrapped(text: Str, size: F64, width: F64) -> List<Text> {
   var lines = List<Text>(), line = ""
   for word in text.words() {
@@ -74,16 +76,6 @@ pub fn wrapped(text: Str, size: F64, width: F64) -> List<Text> {
 
   if not line.is_empty() { lines.push(line) }
   lines.map(it => shortened(it, size, width))
-}
-
-// Sets a list in `room` lines. Items wrap if they all can, and otherwise get a line each. If even
-// that's too many, the last line says how many were left out.
-pub fn fitted(items: [Text], size: F64, width: F64, room: Size) -> List<Text> {
-  claim result.size <= room
-
-  lines = items.flat_map(item => wrapped(item, size, width))
-  if lines.size <= room { return lines }
-  at_most(items.map(item => shortened(item, size, width)), size, width, room)
 }
 
 // A narrow column gets a bare count, since the word wouldn't fit at a size that can be read.

@@ -187,7 +187,7 @@ test "a day's spare lines go to the entry that needs them" {
 }
 
 test "a word that's wider than its day is printed whole" {
-  expect november_lines(11, ["Geburtstagsfeier"]) == ["Geburtstag-", " sfeier"]
+  expect november_lines(11, ["Geburtstagsfeier"]) == ["Geburtstags-", " feier"]
   expect november_lines(10, ["おばあちゃんの誕生日"]) == ["おばあちゃ", " んの誕生", " 日"]
   expect november_lines(25, ["Thanksgiving"]) == ["Thanksgiving"]
   expect november_lines(17, ["W".repeat(16)]) == ["WWWWW-", " WWWWW-", " WWWWW-", " W"]

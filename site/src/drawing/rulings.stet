@@ -2,7 +2,8 @@
 import unicode
 import ../rules/block { Hours, Options }
 import ./area { Area, steps_in }
-import ./lettering { fitted, shortened }
+import ./entry_lists { fitted, indent_at }
+import ./lettering { shortened }
 import ./sketch { Sketch, Style }
 
 const caption_height = 5.5
@@ -93,6 +94,10 @@ pub fn draw_hours(edit sketch: Sketch, area: Area, hours: Hours) {
 pub fn draw_entries(edit sketch: Sketch, area: Area, titles: [Text], line_height: F64) {
   claim sketch.adds_no_date_to(old sketch)
 
-  lines = fitted(titles, Style.entry.size, area.width, max(1, steps_in(area.height, line_height)))
-  for index, line in lines { sketch.write(line, :entry, area.line(index, line_height)) }
+  size = Style.entry.size
+  lines = fitted(titles, size, area.width, max(1, steps_in(area.height, line_height)))
+  for index, line in lines {
+    place = area.line(index, line_height).trim(left: indent_at(line.start, size))
+    sketch.write(line.text, :entry, place)
+  }
 }

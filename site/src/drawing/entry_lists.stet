@@ -1,0 +1,122 @@
+// Sets the names of entries in the lines that a day or a list has for them.
+import unicode
+import ./lettering { at_most, shortened, width_of }
+
+// `start` is how many bytes of its entry's name come before it.
+pub data Line { text: Text, start: Size = 0 }
+
+// An entry's later lines are indented, so that they aren't taken for other entries.
+pub fn indent_at(start: Size, size: F64) -> F64 {
+  if start == 0 { 0.0 } else { size / 2.0 }
+}
+
+// Each entry gets a line, and the spare ones go to those that need them, in order. If there are
+// more entries than lines, the last line says how many were left out.
+pub fn fitted(names: [Text], size: F64, width: F64, room: Size) -> List<Line> {
+  require room > 0
+  claim result.size <= room
+
+  // No entry is cut short while the list has an empty line.
+  claim result.size == room or result == names.flat_map(name => whole(name, size, width))
+
+  // Every entry starts a line, unless there are too few for that.
+  claim result.count(line => line.start == 0) == min(names.size, room)
+
+  // Then the last line counts all those that have none.
+  claim if names.size > room {
+    result.size == room
+      and (result[room - 1].text == "+{names[room - 1..].size} more"
+        or result[room - 1].text == "+{names[room - 1..].size}")
+  }
+
+  if names.size > room {
+    one_each = names.map(name => shortened(name, size, width))
+    return at_most(one_each, size, width, room).map(text => Line { text })
+  }
+
+  var lines = List<Line>()
+  for index, name in names {
+    invariant lines.count(line => line.start == 0) == index
+    invariant lines.size + names.size - index <= room
+    invariant lines.size + names.size - index == room
+      or lines == names[..index].flat_map(it => whole(it, size, width))
+
+    later = names.size - index - 1
+    lines += cut_to(room - lines.size - later, name, size, width)
+  }
+
+  lines
+}
+
+// A name in at most `room` lines. If it needs more, the last has all that fits, and an ellipsis.
+fn cut_to(room: Size, name: Str, size: F64, width: F64) -> List<Line> {
+  require room > 0
+  claim result.count(line => line.start == 0) == 1
+
+  lines = whole(name, size, width)
+  if lines.size <= room { return lines }
+  start = lines[room - 1].start
+  text = shortened(single_spaced(name)[start..], size, width - indent_at(start, size))
+  lines[..room - 1] + [Line { text, start }]
+}
+
+fn whole(name: Str, size: F64, width: F64) -> List<Line> {
+  claim result.size > 0 and every index, line in result { (line.start == 0) == (index == 0) }
+
+  text = single_spaced(name)
+  var lines = List<Line>(), start: Size = 0
+  loop {
+    invariant (start == 0) == lines.is_empty()
+    invariant every index, line in lines { (line.start == 0) == (index == 0) }
+
+    rest = text[start..]
+    end = line_end(rest, size, width - indent_at(start, size))
+    lines.push(Line { text: ended_at(rest, end), start })
+    if end == rest.size { return lines }
+    start += end
+  }
+}
+
+fn single_spaced(name: Str) -> Text { name.words().list().join(" ") }
+
+// Where a text's first line ends. That's after its last whole word, or else after the first word's
+// last hyphen that fits, or else between two characters. A line takes one character at least.
+fn line_end(text: Str, size: F64, width: F64) -> Size {
+  claim result > 0 or text.is_empty()
+
+  var after_word: Size? = none, after_hyphen: Size? = none, inside_word: Size = 0
+  var at: Size = 0
+  for character in unicode.graphemes(text) {
+    end = at + character.size
+    if at > 0 {
+      if character == " " { after_word = end }
+      if inside_word == 0 or width_of(ended_at(text, at), size) <= width { inside_word = at }
+      if width_of(text[..end], size) > width {
+        return after_word else after_hyphen else inside_word
+      }
+
+      if character is "-" | "\u{2010}" { after_hyphen = end }
+    }
+
+    at = end
+  }
+
+  text.size
+}
+
+// The start of a text as a line, with a hyphen if the break comes between two letters.
+fn ended_at(text: Str, end: Size) -> Text {
+  is_in_word = 0 < end < text.size
+    and takes_hyphen(text[unicode.grapheme_start(text, end - 1)..])
+    and takes_hyphen(text[end..])
+  if is_in_word { "{text[..end]}-" } else { text[..end].trim() }
+}
+
+// Whether a text starts with a Latin, Greek or Cyrillic letter.
+fn takes_hyphen(text: Str) -> Bool {
+  for first in text.chars {
+    return unicode.is_letter(first) and unicode.script(first) is :latin | :greek | :cyrillic
+  }
+
+  false
+}
