@@ -1,8 +1,10 @@
 // The controls that replace work ask first.
 import json
 import test_tabs { BrowserTab, css, open_tab }
+import ../rules/block { Options }
 import ../rules/plan { Plan }
 import ../rules/samples { date }
+import ../rules/templates { templates }
 
 with test_tabs
 
@@ -97,4 +99,63 @@ test "another tab's change ends the question, and both tabs keep it" {
   for tab in [first, second] {
     expect tab.value("Cover title") == "Spring" and entry_names(tab).has("Dentist")
   }
+}
+
+type Control = start_over | open_copy | template | one_page
+
+fn saved_plan(tab: BrowserTab) -> Plan { json.decode<Plan>(tab.stored(:unsent, "plan") else "") }
+
+// Opens a design whose only work is a label on its second daily page, with a block selected and a
+// change to undo. Then it goes to the tool that has the control.
+fn ready_for(control: Control) -> BrowserTab {
+  var mine = Plan.starter(date("2027-03-01"))
+  mine.set_layout(templates(:daily)[2].layout.with_options(4, Options { label: "Dreams" }))
+  tab = open_tab("/")
+  tab.store(:unsent, "plan", json.encode(mine))
+  for label in ["Layouts", "Daily", "Notes: Dreams block"] { tab.click(label) }
+  tab.type("Label", "Plans")
+  if control is :start_over | :open_copy { tab.click("Book") }
+  tab
+}
+
+fn use_control(tab: BrowserTab, control: Control) {
+  match control {
+    :start_over => tab.click("Start over")
+    :open_copy => open_file(tab, json.encode(Plan.starter(date("2030-01-01"))))
+    :template => tab.click("Journal")
+    :one_page => tab.click("Two facing pages")
+  }
+}
+
+test "no control discards work, or changes what's shown, until the person agrees" {
+  set_time_limit(3m)
+  control = Control.all[each(0..Control.all.size)]
+  tab = ready_for(control)
+  (mine, screen) = (saved_plan(tab), tab.screen())
+  for way_out in ["Cancel", "escape", "enter"] {
+    use_control(tab, control)
+    expect saved_plan(tab) == mine and tab.is_focused("Cancel")
+    tab.press("ctrl+z")
+    if way_out == "Cancel" { tab.click(way_out) } else { tab.press(way_out) }
+    expect saved_plan(tab) == mine and tab.screen() == screen
+  }
+
+  use_control(tab, control)
+  tab.click(agree)
+  expect not json.encode(saved_plan(tab)).contains("Plans") and not is_asking(tab)
+  expect not tab.is_visible("Remove block")
+  tab.click("Undo")
+  expect saved_plan(tab) == mine
+}
+
+test "no agreement covers a change that another tab made after the question" {
+  set_time_limit(3m)
+  control = Control.all[each(0..Control.all.size)]
+  tab = ready_for(control)
+  theirs = Plan { ..saved_plan(tab), title: "Spring" }
+  use_control(tab, control)
+  tab.store(:unsent, "plan", json.encode(theirs), is_heard: each(true, false))
+  if is_asking(tab) { tab.click(agree) }
+  expect saved_plan(tab) == theirs and not is_asking(tab)
+  expect tab.count(css(".toast")) == 1 and tab.has_text(css(".toast"), "nothing was replaced")
 }
