@@ -3,11 +3,13 @@ import widgets/tabs
 import widgets/toasts
 import widgets/tooltips
 import ./state/planner
+import ./state/replacing
 import ./views/book_panel { BookPanel, Totals }
 import ./views/designer { Designer }
 import ./views/entry_panel { EntryPanel }
 import ./views/layout_panel { LayoutPanel }
 import ./views/printing { Printout }
+import ./views/question_dialog { QuestionDialog }
 import ./views/reader { Reader }
 import ./views/top_bar { TopBar }
 
@@ -29,6 +31,8 @@ var tool = Tool.book
 var listener = shortcuts.Listener()
 
 fn run(shortcut: Shortcut) {
+  // Undo would change the design behind a question about it.
+  if replacing.question is not none { return }
   match shortcut {
     :undo => planner.go_back()
     :redo => planner.go_forward()
@@ -52,6 +56,7 @@ view Page() {
       <main class="stage">
         if @tool == :layouts { <Designer/> } else { <Reader/> }
       </main>
+      if replacing.question is some(asked) { <QuestionDialog asked={asked}/> }
       <toasts.ToastList/>
       <tooltips.Tooltips/>
     </div>

@@ -7,6 +7,7 @@ import ../rules/calendar { month_of, week_of }
 import ../rules/layout { Layout, Refusal }
 import ../rules/plan { Plan }
 import ./planner
+import ./replacing
 
 pub var section = Section.weekly
 pub var selected: Size? = none
@@ -52,13 +53,13 @@ action explain(refusal: Refusal) {
   await sleep(4s)
 }
 
-pub fn start_from(template: Layout) {
-  attempt(() => template)
-  @selected = none
-}
-
 pub fn set_spread(is_spread: Bool) {
-  if attempt(() => @edited.with_spread(is_spread)) { @selected = none }
+  proposed = @edited.with_spread(is_spread) catch refusal {
+    explain(refusal)
+    return
+  }
+
+  replacing.propose(:pages(proposed))
 }
 
 pub fn add(kind: Kind) {

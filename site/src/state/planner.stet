@@ -30,19 +30,22 @@ pub live can_redo = @history.can_redo()
 // A frozen tab doesn't hear of other tabs' saves.
 pub fn catch_up() { @saved.read_again() }
 
+// If a newer plan has been saved than the one that's shown, this shows it, and says so.
+pub fn shows_the_latest() -> Bool {
+  shown = copy @current
+  catch_up()
+  if @current == shown { return true }
+  toasts.show("Another tab changed the design. Here it is, so try that again.", kind: :warning)
+  false
+}
+
 // A change is made to the plan that's shown. If a newer one has been saved, the change could erase
 // work that this person hasn't seen, so it's refused, and this returns false.
 pub fn change(make_change: fn(edit Plan), typed_in: Text? = none) -> ignorable Bool {
-  shown = copy @current
-  var changed = copy shown
+  var changed = copy @current
   make_change(edit changed)
-  if changed == shown { return true }
-
-  catch_up()
-  if @current != shown {
-    toasts.show("Another tab changed the design. Here it is, so try that again.", kind: :warning)
-    return false
-  }
+  if changed == @current { return true }
+  if not shows_the_latest() { return false }
 
   if typed_in is none or typed_in != @last_field { @history.record(@current) }
   @last_field = typed_in

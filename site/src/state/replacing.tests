@@ -8,7 +8,7 @@ import ../rules/templates { templates }
 
 with test_tabs
 
-const agree = css("dialog .danger")
+const agree_button = css("dialog .danger")
 
 fn is_asking(tab: BrowserTab) -> Bool { tab.count(css("dialog")) == 1 }
 
@@ -45,7 +45,7 @@ test "Start over asks, offers the design, and is one change" {
   tab.reload()
   expect entry_names(tab).size == 5
   tab.click("Start over")
-  tab.click(agree)
+  tab.click(agree_button)
   expect entry_names(tab).size == 4
   tab.click("Undo")
   expect entry_names(tab)[4] == "Dentist" and tab.is_disabled("Undo")
@@ -75,11 +75,11 @@ test "one page asks about the blocks on the second, and a template about a layou
   tab.click("Cancel")
   expect tab.count(css(".block")) == 5 and tab.is_checked("Two facing pages")
   tab.click("Two facing pages")
-  tab.click(agree)
+  tab.click(agree_button)
   expect tab.count(css(".block")) == 4 and tab.count(css(".leaf")) == 1
   expect not tab.is_checked("Two facing pages")
   tab.click("Journal")
-  tab.click(agree)
+  tab.click(agree_button)
   expect tab.attribute("Journal", "aria-pressed") == "true"
   tab.click("Timetable")
   expect not is_asking(tab) and tab.attribute("Timetable", "aria-pressed") == "true"
@@ -141,7 +141,7 @@ test "no control discards work, or changes what's shown, until the person agrees
   }
 
   use_control(tab, control)
-  tab.click(agree)
+  tab.click(agree_button)
   expect not json.encode(saved_plan(tab)).contains("Plans") and not is_asking(tab)
   expect not tab.is_visible("Remove block")
   tab.click("Undo")
@@ -155,7 +155,7 @@ test "no agreement covers a change that another tab made after the question" {
   theirs = Plan { ..saved_plan(tab), title: "Spring" }
   use_control(tab, control)
   tab.store(:unsent, "plan", json.encode(theirs), is_heard: each(true, false))
-  if is_asking(tab) { tab.click(agree) }
+  if is_asking(tab) { tab.click(agree_button) }
   expect saved_plan(tab) == theirs and not is_asking(tab)
   expect tab.count(css(".toast")) == 1 and tab.has_text(css(".toast"), "nothing was replaced")
 }

@@ -5,15 +5,15 @@ import uploads
 import widgets/toasts
 import ../rules/plan { Plan }
 import ../state/planner
+import ../state/replacing
+
+pub fn download_copy() {
+  Files.download(File([json.encode(planner.current)], "planner.json"))
+}
 
 pub view DesignFiles() {
   <div class="chips">
-    <button
-      class="small"
-      on.click={Files.download(File([json.encode(planner.current)], "planner.json"))}
-    >
-      "Download a copy"
-    </button>
+    <button class="small" on.click={download_copy()}>"Download a copy"</button>
     <uploads.FileButton
       class="small"
       accept=".json"
@@ -22,7 +22,9 @@ pub view DesignFiles() {
     >
       "Open a copy"
     </uploads.FileButton>
-    <button class="small" on.click={replace_plan(Plan.starter(planner.today))}>"Start over"</button>
+    <button class="small" on.click={replacing.propose(:new_planner(Plan.starter(planner.today)))}>
+      "Start over"
+    </button>
   </div>
 }
 
@@ -30,19 +32,8 @@ action open(file: File) {
   queue if running
 
   if await Files.read_text(file) is some(text) and json.try_decode<Plan>(text) is some(opened) {
-    replace_plan(opened)
+    replacing.propose(:opened_copy(opened))
   } else {
     toasts.show("That file isn't a planner design, so nothing has changed.", kind: :error)
-  }
-}
-
-fn replace_plan(replacement: Plan) {
-  if replacement == planner.current {
-    toasts.show("That's the design you have already.")
-    return
-  }
-
-  if planner.change(it => it = replacement) {
-    toasts.show("The design has been replaced. Undo brings the last one back.")
   }
 }

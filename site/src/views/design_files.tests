@@ -13,6 +13,7 @@ test "a downloaded copy brings a design back after starting over" {
   tab.click("2028")
   tab.click("Download a copy")
   tab.click("Start over")
+  tab.click("Replace it")
   expect tab.value("Cover title") == "My Planner" and tab.value("First day") == "2027-01-01"
   open_file(tab, "mine.json", tab.downloads()[0].text())
   expect tab.texts(css(".text-year, .text-title")) == ["2028", "Allotment"]

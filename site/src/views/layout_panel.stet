@@ -6,6 +6,7 @@ import ../rules/layout { Layout, columns }
 import ../rules/templates { templates }
 import ../state/designing
 import ../state/planner
+import ../state/replacing
 import ./block_form { BlockForm }
 import ./book_panel { Switch }
 
@@ -59,7 +60,7 @@ view Templates() {
       <button
         class="plain"
         aria-pressed={template.layout == designing.edited}
-        on.click={designing.start_from(template.layout)}
+        on.click={replacing.propose(:template(template.layout))}
       >
         <Diagram of={template.layout}/>
         {template.name}
