@@ -4,7 +4,9 @@ import widgets/toasts
 import widgets/tooltips
 import ./state/planner
 import ./state/replacing
+import ./state/unread
 import ./views/book_panel { BookPanel, Totals }
+import ./views/design_files { UnreadSave }
 import ./views/designer { Designer }
 import ./views/entry_panel { EntryPanel }
 import ./views/layout_panel { LayoutPanel }
@@ -76,11 +78,7 @@ view Tools() {
       view label(item) { {item.title} }
     </tabs.Tabs>
     <tabs.Panel id="tools" class="panel">
-      if planner.is_unreadable {
-        <p class="alert warning">
-          "The planner saved here couldn't be read, so this is a new one."
-        </p>
-      }
+      for text in unread.texts { <UnreadSave text={text}/> }
       match @tool {
         :book => <BookPanel/>
         :layouts => <LayoutPanel/>

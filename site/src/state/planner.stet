@@ -23,12 +23,18 @@ live has_saved = @saved.found is not none or @saved.is_unreadable
 
 pub live current = if @has_saved { @saved.value } else { @inherited.value }
 pub live book = @current.book()
-pub live is_unreadable = if @has_saved { @saved.is_unreadable } else { @inherited.is_unreadable }
 pub live can_undo = @history.can_undo()
 pub live can_redo = @history.can_redo()
 
 // A frozen tab doesn't hear of other tabs' saves.
 pub fn catch_up() { @saved.read_again() }
+
+// Saves the new planner that stands in for an unreadable one. With nothing saved, an earlier
+// version's plan would come back.
+pub fn save_if_unreadable() {
+  catch_up()
+  if @saved.is_unreadable { @saved.set(@current) }
+}
 
 // If a newer plan has been saved than the one that's shown, this shows it, and says so.
 pub fn shows_the_latest() -> Bool {

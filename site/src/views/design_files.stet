@@ -6,6 +6,7 @@ import widgets/toasts
 import ../rules/plan { Plan }
 import ../state/planner
 import ../state/replacing
+import ../state/unread
 
 pub fn download_copy() {
   Files.download(File([json.encode(planner.current)], "planner.json"))
@@ -25,6 +26,20 @@ pub view DesignFiles() {
     <button class="small" on.click={replacing.propose(:new_planner(Plan.starter(planner.today)))}>
       "Start over"
     </button>
+  </div>
+}
+
+pub view UnreadSave(text: Str) {
+  <div class="alert warning unread">
+    <p>
+      "A planner saved here couldn't be read, so a new one was started. Its text is kept until you dismiss this."
+    </p>
+    <div class="chips">
+      <button class="small" on.click={Files.download(File([text], "unread-planner.json"))}>
+        "Download its text"
+      </button>
+      <button class="small" on.click={unread.dismiss(text)}>"Dismiss"</button>
+    </div>
   </div>
 }
 
