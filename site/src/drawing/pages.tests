@@ -157,6 +157,20 @@ test "each month's tab is a step below the last one's" {
   for index in 1..12 { expect heights[index] >= heights[index - 1] + 15.0 }
 }
 
+// Which of the twelve steps down the edge a month's tab is on, from 0. Each is 187/12 mm high.
+fn tab_step(plan: Plan, year: Int, number: Int) -> Int {
+  page = plan.book().page_of(:month(Month { year, number })) else panic("the month is missing")
+  tab = drawn(plan, page).shapes.last() else panic("the tab is missing")
+  ((tab.area.y - 9.5) * 12.0 / 187.0).round().to_int() else panic("the tab is nowhere")
+}
+
+test "a school year's tabs start at the top, and so does its thirteenth month" {
+  plan = Plan { ..starter(), range: range("2027-09-01", "2028-12-31") }
+  expect tab_step(plan, 2027, 9) == 0 and tab_step(plan, 2028, 1) == 4
+  expect tab_step(plan, 2028, 8) == 11 and tab_step(plan, 2028, 9) == 0
+  for number in 1..=12 { expect tab_step(starter(), 2027, number) == number - 1 }
+}
+
 test "the cover has no dots for the days outside the range" {
   cover = drawn(Plan { ..starter(), range: range("2027-01-29", "2027-02-01") }, 1)
   expect cover.shapes.map(it => it.paint) == [:wash, :tint, :solid, :solid, :tint]
