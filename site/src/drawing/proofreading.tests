@@ -217,6 +217,14 @@ fn check_margins(scene: Scene, drawn: Sketch) {
   expect drawn.texts(:tab).join("")
     == own.map(it => name_of(it).first_bytes(3).upper_ascii()).join("")
 
+  // The edge has twelve steps, which the book's months take in turn.
+  book_months = months_among(scene.plan.range.days())
+  edge = scene.sheet().trim(top: 9.0, bottom: 14.0)
+  for i, letter in drawn.labels.filter(it => it.style == :tab) {
+    place = book_months.find(own[i / 3]) else panic("the month isn't in the book")
+    expect holds(edge.row(place % 12, 12), letter.area)
+  }
+
   var months = own, expected: List<Text> = ["{scene.number}"]
   if scene.subject() is :month(month) { months = [months_after(month, -1), months_after(month, 1)] }
   for month in months {
