@@ -1,7 +1,7 @@
 // Draws a whole page: its layout's blocks, and the footer and tabs around them.
 import ../rules/block { Block, Options }
 import ../rules/book { Subject }
-import ../rules/calendar { Month, week_number, week_of }
+import ../rules/calendar { Month, month_of, week_number, week_of }
 import ../rules/layout { Layout }
 import ./blocks { date_shown, draw_block }
 import ./calendars { points_to_weeks }
@@ -113,15 +113,13 @@ fn draw_footer(edit sketch: Sketch, scene: Scene) {
   }
 }
 
-// Tabs step down the outer edge, a month at a time. Their letters keep clear of the last four
-// millimeters, which most printers can't reach.
+// Tabs step down the outer edge, a month at a time, from the book's first month. Their letters keep
+// clear of the last four millimeters, which most printers can't reach.
 fn draw_tab(edit sketch: Sketch, scene: Scene, month: Month) {
   claim sketch.adds_no_date_to(old sketch)
 
-  row = scene.sheet()
-    .trim(top: 9.0, bottom: 14.0)
-    .row(month.number - 1, 12)
-    .trim(top: 0.5, bottom: 0.5)
+  step = (month.number - month_of(scene.plan.range.first).number).floor_mod(12)
+  row = scene.sheet().trim(top: 9.0, bottom: 14.0).row(step, 12).trim(top: 0.5, bottom: 0.5)
   tab = if scene.is_left() { row.left_strip(8.0) } else { row.right_strip(8.0) }
   letters =
     (if scene.is_left() { tab.right_strip(4.5) } else { tab.left_strip(4.5) }).middle_square(8.4)
