@@ -1,5 +1,5 @@
 // Turning the pages of the book that a first visit has. The tests' clock says 1 March 2027.
-import test_tabs { css, open_tab }
+import test_tabs { BrowserTab, css, open_tab, wait }
 
 with test_tabs
 
@@ -52,6 +52,23 @@ test "each tool fits a phone's screen" {
     tab.click(name)
     expect not tab.overflows_horizontally(css("html"))
   }
+}
+
+fn covers(tab: BrowserTab, notices: Str, controls: Str) -> Bool {
+  boxes = tab.bounding_boxes(css(controls))
+  tab.bounding_boxes(css(notices)).any(notice => boxes.any(box => box.overlaps(notice)))
+}
+
+test "two notices cover no control for turning pages, and no page reference" {
+  tab = open_tab("/")
+  tab.resize(1400, 900)
+  tab.click("Start over")
+  tab.click("2028")
+  tab.click("Start over")
+  tab.click("Replace it")
+  wait(1s)
+  expect tab.count(css(".toast")) == 2 and tab.count(css(".months button")) == 12
+  expect not covers(tab, ".toast", ".turning > *, .months button, .sheet a")
 }
 
 test "clicking and typing at random breaks nothing" {
