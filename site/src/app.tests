@@ -71,6 +71,24 @@ test "two notices cover no control for turning pages, and no page reference" {
   expect not covers(tab, ".toast", ".turning > *, .months button, .sheet a")
 }
 
+test "no kind of notice covers the page controls, in windows large and small" {
+  set_time_limit(2m)
+  (width, height) = each((1920, 1080), (1400, 900), (900, 600), (800, 700), (360, 480))
+  tab = open_tab("/")
+  tab.resize(width, height)
+  tab.add_file("notes.json", "application/json", "notes".bytes)
+  tab.click("Start over")
+  tab.type("Open a copy", "notes.json")
+  tab.set_storage_full(true)
+  tab.type("Last day", "2029-12-31")
+
+  // This takes a narrow window back to its top, where the page controls are near its foot.
+  tab.focus("Print…")
+  wait(1s)
+  expect tab.count(css(".toast")) == 2 and tab.has_text(css("#notices"), "couldn't be saved")
+  expect not covers(tab, ".toast, #notices > *", ".page-controls")
+}
+
 test "clicking and typing at random breaks nothing" {
   set_time_limit(3m)
   tab = open_tab("/")
