@@ -105,10 +105,36 @@
 
 .leaf.right::after { background: linear-gradient(to right, #4a352020, transparent 5%); }
 
+/* Notices keep clear of the page controls. Toasts go side by side in the top bar's empty middle,
+   and Stet's own notices, such as that of a failed save, go over the totals. */
+@media (width >= 56rem) {
+  .toasts:popover-open {
+    --toasts-inset: 0.25rem 13rem auto 23rem;
+
+    display: flex;
+    flex-wrap: wrap;
+    gap: 0.25rem 0.5rem;
+    justify-content: center;
+    align-items: start;
+    width: auto;
+    pointer-events: none;
+  }
+
+  .toast { flex: 1 1 16rem; max-width: max-content; margin: 0; pointer-events: auto; }
+  #notices { inset: auto auto 0.5rem 0.5rem; max-width: 21.5rem; margin: 0; }
+}
+
 @media (width < 56rem) {
   .studio { grid-template: "bar" auto "stage" auto "tools" auto / minmax(0, 1fr); height: auto; }
   .tools { width: auto; border: 0; }
   .top-bar { padding-inline: 0.75rem; }
   .top-bar h1 { font-size: 1.1rem; }
   .desk { flex: none; height: calc(47vw / var(--page-ratio) + 4.5rem); }
+
+  /* Here the page scrolls under the notices, so the controls stay above the room that two take. */
+  :root:has(.toast, #notices > *) .page-controls {
+    position: sticky;
+    bottom: 9rem;
+    background: var(--desk);
+  }
 }
