@@ -17,7 +17,7 @@ pub fn fitted(names: [Text], size: F64, width: F64, room: Size) -> List<Line> {
   claim result.size <= room
 
   // No entry is cut short while the list has an empty line.
-  claim result.size == room or result == names.flat_map(name => whole(name, size, width))
+  claim result.size == room or result == names.flat_map(name => broken(name, size, width, room))
 
   // Every entry starts a line, unless there are too few for that.
   claim result.count(line => line.start == 0) == min(names.size, room)
@@ -39,29 +39,35 @@ pub fn fitted(names: [Text], size: F64, width: F64, room: Size) -> List<Line> {
     invariant lines.count(line => line.start == 0) == index
     invariant lines.size + names.size - index <= room
     invariant lines.size + names.size - index == room
-      or lines == names[..index].flat_map(it => whole(it, size, width))
+      or lines == names[..index].flat_map(it => broken(it, size, width, room))
 
     later = names.size - index - 1
-    lines += cut_to(room - lines.size - later, name, size, width)
+    wanted = broken(name, size, width, room)
+    lines += cut_to(room - lines.size - later, wanted, name, size, width)
   }
 
   lines
 }
 
-// A name in at most `room` lines. If it needs more, the last has all that fits, and an ellipsis.
-fn cut_to(room: Size, name: Str, size: F64, width: F64) -> List<Line> {
+// At most `room` of a name's lines. If it has more, the last gets all that fits, and an ellipsis.
+fn cut_to(room: Size, lines: [Line], name: Str, size: F64, width: F64) -> List<Line> {
   require room > 0
+  proved require are_one_entry(lines)
   claim result.count(line => line.start == 0) == 1
 
-  lines = whole(name, size, width)
   if lines.size <= room { return lines }
   start = lines[room - 1].start
   text = shortened(single_spaced(name)[start..], size, width - indent_at(start, size))
   lines[..room - 1] + [Line { text, start }]
 }
 
-fn whole(name: Str, size: F64, width: F64) -> List<Line> {
-  claim result.size > 0 and every index, line in result { (line.start == 0) == (index == 0) }
+spec fn are_one_entry(lines: [Line]) -> Bool {
+  lines.size > 0 and every index, line in lines { (line.start == 0) == (index == 0) }
+}
+
+// All of a name's lines. A name can be any length, so this stops once it has more than `room`.
+fn broken(name: Str, size: F64, width: F64, room: Size) -> List<Line> {
+  claim are_one_entry(result)
 
   text = single_spaced(name)
   var lines = List<Line>(), start: Size = 0
@@ -72,7 +78,7 @@ fn whole(name: Str, size: F64, width: F64) -> List<Line> {
     rest = text[start..]
     end = line_end(rest, size, width - indent_at(start, size))
     lines.push(Line { text: ended_at(rest, end), start })
-    if end == rest.size { return lines }
+    if end == rest.size or lines.size > room { return lines }
     start += end
   }
 }

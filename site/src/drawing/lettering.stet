@@ -39,6 +39,7 @@ fn advance(letter: Char) -> Int {
   widths.get(letter) else match letter {
     '\u{300}'..='\u{36f}' => 37  // An accent can widen the letter that it's on.
     '\u{2190}'..='\u{2bff}' | '\u{1f000}'..='\u{1faff}' => 125  // These are symbols and emoji.
+    '\u{200d}' => 0  // This joins emoji, each of which keeps its room, in case a font can't.
     else => 120
   }
 }
