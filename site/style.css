@@ -132,7 +132,7 @@
   .desk { flex: none; height: calc(47vw / var(--page-ratio) + 4.5rem); }
 
   /* Here the page scrolls under the notices, so the controls stay above the room that two take. */
-  :root:has(.toast, #notices > *) .page-controls {
+  .stage:has(~ .toasts .toast) .page-controls, div:has(~ #notices > *) .page-controls {
     position: sticky;
     bottom: 9rem;
     background: var(--desk);
