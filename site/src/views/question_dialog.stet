@@ -40,7 +40,7 @@ fn for_one_page(shown: Plan, layout: Layout) -> Wording {
   blocks = names.size.with_noun("block", "blocks")
   Wording {
     heading: "Go back to one page?",
-    loss: "The {blocks} on the second page would go: {names.join(", ")}.",
+    loss: "You would lose {blocks} from the second page: {names.join(", ")}.",
     agree: "Remove {blocks}",
   }
 }
