@@ -6,17 +6,9 @@ It's written in Stet, whose pages are experimental, and has been tried only in C
 
     stet run --watch    # serves it at http://127.0.0.1:8080, and needs Node 22.15 or later
     stet test           # the page tests need Chromium
-    stet test --scripts # also reads back real PDFs, and crashes the browser
+    stet test --scripts # also reads back real PDFs, measures letters, and crashes the browser
     stet prove
     stet release        # writes the site to site/dist
-
-## Questions for the owner
-
-The spec doesn't settle these.
-
-1. **Should replacing someone's work ask first?** A template, Start over, Open a copy and turning off "Two facing pages" all discard work at once, and the last does so without a word. Undo brings it back, but not after a reload or a change in another tab. The page could ask first, or keep the design that was replaced.
-2. **Should a long word be broken across lines?** An entry wraps only at spaces, so a long word, or a name in Chinese or Japanese, is cut short even in a day that has empty lines.
-3. **Should a save that can't be read be offered as a download?** The page says so and starts a new planner. The old text stays in the browser's storage, where only a programmer can reach it.
 
 ## Using it
 
@@ -28,6 +20,29 @@ The spec doesn't settle these.
 Ctrl+Z undoes a change, and Ctrl+Shift+Z redoes it. What you type in one visit to a field is one change.
 
 Each change is saved at once, and outlasts a crash of the browser. All tabs share one design. A tab that has missed another's change shows it, and asks you to make yours again.
+
+## Keeping your work
+
+Start over, Open a copy, a template and "Two facing pages" never discard your work without your agreeing.
+
+- **Start over and Open a copy** ask, and offer the present design as a download. They don't ask if it's the same as its replacement, or as the new planner that you'd get today. A bad file is refused without a question.
+- **A template** asks if the layout that it replaces isn't one of the templates.
+- **Turning off "Two facing pages"** asks if blocks would go, and says how many. It's refused if the second page has dates.
+
+Cancel has the focus, and it and Escape change nothing. Agreeing is one change, which Undo takes back. The keyboard shortcuts do nothing while the page asks. If another tab changes the design meanwhile, the question goes, nothing is replaced, and the page says so.
+
+If a save can't be read, the page starts a new planner and offers that save's exact text as a download. The offer outlasts edits, reloads and further damage. Dismissing it deletes the text.
+
+## How entries are printed
+
+No entry is cut short while its list has an empty line, none goes missing uncounted, and none prints over another day.
+
+- Each entry gets one line, and spare lines go to those that need them, in the list's order. Later lines are indented. An entry that still doesn't fit ends its last line with "…".
+- With more entries than lines, the last line counts the rest, as in "+2 more", or just "+2" in a narrow column.
+- A word that's wider than its line starts a line of its own, and is broken after its last hyphen that fits, or else between characters, never inside an accented letter or an emoji. A break between two Latin, Greek or Cyrillic letters gets a hyphen. There's no dictionary.
+- The cover's title shrinks instead, to keep its words whole.
+
+**The limit.** Text is fitted by a table of widths, and stays in its place for Latin, Greek and Cyrillic letters, digits and common punctuation. Those are checked in Liberation Sans, which is made to match Arial and Helvetica, in Liberation Serif for a Classic title, and in DejaVu for the letters that they lack. Any other character is given 1.2 times the type's size, and an emoji 1.25 for each of its parts. That suits Chinese, Japanese and Korean, and breaks most other scripts early. A character that's wider still, or a wider font that a device puts in place of these, can run past its place.
 
 ## The rules that it keeps
 
@@ -46,6 +61,8 @@ These are proved too:
 - A book's length is a multiple of four. The booklet order has each page exactly once, with the even ones on the left, and folded booklets read straight through. Printing in that order is only tested.
 - In all seven ways of repeating, an entry falls on just the days that the standard calendar gives it. A day's list has just the entries that fall on it, in your order. Writing that list on the page is only tested.
 - Saving an entry in a design loses, changes and moves no other, and an edit leaves no second copy unless another tab has changed that entry meanwhile. The form that feeds it is only tested.
+- A list of entries takes no more lines than it has, and gives up none of an entry's lines while one is empty. It has a first line for every entry, or else its last line counts the rest. Breaking a name into lines, what the lines say, and who gets the spare ones are only tested.
+- A replacement that needs no question loses no entry, title or dates, and no block of a layout that isn't a template, unless the design is an untouched new planner. That the controls go by this rule, and that it asks no more than it should, are only tested.
 - Two dates are accepted as a range exactly when they're in order and within the limits below.
 
 One rule is **checked at run time,** on every edit and every file that's opened: a layout's blocks fit its pages and don't overlap, a weekly one has each of its seven days once and no calendar or entry list, and a monthly one has one calendar. It's proved that no layout gets round that check, and that none is refused for any other reason. The claims share the check's own idea of what fits, so that is only tested, and so is which arrangement a drag or a key proposes.
@@ -55,9 +72,13 @@ The rest is **only tested**:
 | What | Where |
 |-|-|
 | The order of the months, which month a straddling week follows, and where the cover, overview and notes pages go | [book_model.tests](site/src/rules/book_model.tests), against a slow model |
-| That each date is by its weekday, its entries, its week's number and the right page references, and that text is legible and, by estimated letter widths, doesn't overlap | [proofreading.tests](site/src/drawing/proofreading.tests), on generated designs |
+| That each date is by its weekday, its entries, its week's number and the right page references, where the tabs stand, and that text is legible and, by the table of widths, doesn't overlap | [proofreading.tests](site/src/drawing/proofreading.tests), on generated designs |
+| That no letter is wider in the browser than in that table, as an entry, a habit, a label or a title | [test/letter_widths.mjs](test/letter_widths.mjs) |
+| That entries read back from their lines, with the right breaks, hyphens and indents | [entry_lists.tests](site/src/drawing/entry_lists.tests), on generated lists |
 | That a block's drawing stays inside it, and its rulings | [blocks.tests](site/src/drawing/blocks.tests) |
 | That the browser shows what was drawn, and all that the controls do, with saving and Undo | The tests in site/src/views |
+| That the four controls ask before they discard work, and that an unreadable save stays on offer | [replacing.tests](site/src/state/replacing.tests), [unread.tests](site/src/state/unread.tests) |
+| That notices leave the page controls clear | [app.tests](site/src/app.tests) |
 | That a tab which missed a save erases nothing, and that a killed browser keeps the design | [planner.tests](site/src/state/planner.tests), [test/crash.mjs](test/crash.mjs) |
 | That a real PDF has the right paper, sides and margins, for each page size in both formats | [test/paper_sizes.mjs](test/paper_sizes.mjs) |
 | The three rules and every link, in a real PDF of 2027 | [test/whole_year.mjs](test/whole_year.mjs) |
@@ -74,7 +95,8 @@ Nothing has been tried on a real printer.
 - A notes page goes in wherever a two-page layout would otherwise start on the right, and up to three more end the book. The cover is page 1.
 - A week has the number of the ISO week that holds most of its days.
 - An entry on the 31st, or on 29 February, goes on the last day of a month that's too short.
-- Entries that don't fit a day are shortened, and then counted, as in "+2 more", or just "+2" in a narrow column.
+- The book's first month has the top thumb tab, and so has every twelfth after it.
+- Notices cover no control for turning pages. They show in the top bar, or over the totals if a save fails. In a narrow window they're at its foot, and the page controls move up far enough to clear two.
 
 ## The code
 
@@ -85,4 +107,5 @@ The page uses Stet's look, icons, tabs, dialogs, toasts, tooltips, shortcuts, up
 - extra/data_table, because the calendars are drawings for paper, and the entries are a list that's put in order by hand.
 - extra/sortable for the blocks, because they move and resize on a grid and have no order.
 - extra/panes, because the tools need only one width, and the book scales to fill the rest.
+- `dialog.confirm`, because its question has no room for a download button. The page asks in an AlertDialog.
 - Menus and comboboxes, because every list of choices is short and plain enough for a select.
