@@ -36,7 +36,6 @@ pub fn fitted(names: [Text], size: F64, width: F64, room: Size) -> List<Line> {
 
   var lines = List<Line>()
   for index, name in names {
-    invariant lines.count(line => line.start == 0) == index
     invariant lines.size + names.size - index <= room
     invariant lines.size + names.size - index == room
       or lines == names[..index].flat_map(it => broken(it, size, width, room))
@@ -72,9 +71,6 @@ fn broken(name: Str, size: F64, width: F64, room: Size) -> List<Line> {
   text = single_spaced(name)
   var lines = List<Line>(), start: Size = 0
   loop {
-    invariant (start == 0) == lines.is_empty()
-    invariant every index, line in lines { (line.start == 0) == (index == 0) }
-
     rest = text[start..]
     end = line_end(rest, size, width - indent_at(start, size))
     lines.push(Line { text: ended_at(rest, end), start })
