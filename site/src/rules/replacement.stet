@@ -21,14 +21,15 @@ pub fn Replacement.discards_work(self, plan: Plan, untouched: Plan) -> Bool {
   spec after = @applied_to(plan)
 
   // Unasked, nobody loses an entry, a title, their dates or a block of a layout that they made.
-  claim result or plan == untouched or (after.entries == plan.entries
-    and after.title == plan.title
-    and after.range == plan.range
-    and every section: Section {
-      is_template(plan.layout(section)) or every block in plan.layout(section).blocks {
-        after.layout(section).blocks.has(block)
-      }
-    })
+  claim result
+    or plan == untouched
+    or (after.entries == plan.entries
+      and after.title == plan.title
+      and after.range == plan.range
+      and every section: Section {
+        is_template(plan.layout(section))
+          or every block in plan.layout(section).blocks { after.layout(section).blocks.has(block) }
+      })
 
   match self {
     :new_planner(other) | :opened_copy(other) => plan != untouched and plan != other
