@@ -14,7 +14,7 @@ It's written in Stet, whose pages are experimental, and has been tried only in C
 
 - **Book** has the dates, the first weekday, the page size and the look. The book lies open beside it. Click a page reference to follow it, or see all the pages at once.
 - **Layouts** starts each layout from a template. Add notes, hour rulers, habit grids, small calendars and entry lists, and drag them into place. An arrow key moves a block to the next place that takes it, which may be across the fold or in exchange with a neighbor. Shift and an arrow resizes it, and Delete removes it.
-- **Entries** are things like the last Friday of each month, a birthday, or every second week.
+- **Entries** are things like the last Friday of each month, a birthday, a week's camp, or a lesson at 16:30 in term time.
 - **Print** gives the pages in order, which in a PDF has working links, or two to a side for folding into booklets.
 
 Ctrl+Z undoes a change, and Ctrl+Shift+Z redoes it. What you type in one visit to a field is one change.
@@ -32,6 +32,31 @@ Start over, Open a copy, a template and "Two facing pages" never discard your wo
 Cancel has the focus, and it and Escape change nothing. Agreeing is one change, which Undo takes back. The keyboard shortcuts do nothing while the page asks. If another tab changes the design meanwhile, the question goes, nothing is replaced, and the page says so.
 
 If a save can't be read, the page starts a new planner and offers that save's exact text as a download. The offer outlasts edits, reloads and further damage. Dismissing it deletes the text.
+
+## Times, dates and breaks
+
+**Times.** An entry may have a start time, to the minute, and then an end, later that day. Weekly and daily lists print "16:30–17:15 Swimming", or "16:30 Swimming" with no end. Rulers and monthly pages print only the start. A day lists its untimed entries first, in your order, and then the timed ones by start, with ties in your order. A time that's typed in a name is just part of the name.
+
+**On the ruler.** This is for weekly days that are ruled in hours, and for the daily layout's hour rulers. Other rulers stay empty, and so do notes that are ruled in hours.
+
+- An entry whose start is within a ruler's hours goes in the row that holds its start, clear of the hour's number, and leaves that day's list, even one on the facing page. Any other stays in the list. A ruler from 7 to 21 takes 07:00, but not 21:00.
+- Each row is a small list, and wraps, cuts and counts as lists do.
+- If the entry has an end, the ruler is lightly shaded from start to end, to scale, stopping at the ruler's foot. Overlapping shades merge, and can be written over.
+- Two daily rulers that have the same hour both show it.
+
+**Dates.**
+
+- A repeating entry may have a first date, a last date or both, and they're included. They trim its days and never move one. The first date of "Every few weeks" is the one that it starts on.
+- "Every week" takes one weekday or several.
+- "Several days" is every day from a first date to a last. A month's entry list gives each unbroken run of it once, at its first day, as "Mon 25 – Fri 29 · Camp". The run is trimmed to the month and the book, and a single day reads as any other entry does.
+
+**Breaks.** Any entry can be a break, or skip breaks, but not both. One that skips them is left out on every day that a break falls on, even a break that isn't shown on the calendars. It's never moved, and "Every few weeks" keeps its rhythm. A break is printed like any entry.
+
+The form's preview, each entry's count of times, turning to its first week and the circles on small calendars all go by the days that remain. The Entries panel shows each entry's times, dates and part in breaks. The form keeps those fields behind a button, unless the entry uses one.
+
+**Refusals.** The form refuses, and says why: an end with no start, an end that isn't after the start, a last date before the first, and no weekday. A file with such an entry, or with a break that skips breaks, is refused. Designs from before these rules open, and print as they did.
+
+**Before printing.** The print dialog says how many pages have entries that are only counted, as in "+2 more", and has a button that turns to the first. With none, it says nothing. It never stops you printing, and opens without waiting for the count.
 
 ## How entries are printed
 
