@@ -6,7 +6,7 @@ import ../rules/entry { Entry }
 import ../rules/layout { Layout }
 import ../rules/outline { Straddle }
 import ../rules/plan { Paper, Plan }
-import ../rules/samples { date, day }
+import ../rules/samples { date, day, named }
 import ../rules/templates { templates }
 
 pub type Step = Int where -12 <= it <= 12
@@ -91,7 +91,7 @@ pub fn compact_november(entries: [(Int, Str)]) -> Plan {
   }
 
   for (number, title) in entries {
-    plan.put_entry(none, title, :once(day("2027-10-31") + number), true)
+    plan.put_entry(none, named(title, :once(day("2027-10-31") + number)))
   }
 
   plan

@@ -1,7 +1,7 @@
 import ../rules/calendar { DateRange, Weekday, date_of }
 import ../rules/outline { Straddle }
 import ../rules/plan { Plan }
-import ../rules/samples { date, day, range }
+import ../rules/samples { date, day, named, range }
 import ../rules/templates { templates }
 import ./designs { compact_november }
 
@@ -68,9 +68,9 @@ test "days before the range are undated, and have no habit rings" {
 
 test "a day that's ruled in hours has two lines for its entries" {
   var plan = Plan { ..starter(), weekly: templates(:weekly)[1].layout }
-  plan.put_entry(none, "Gym", :weekly(:friday), true)
+  plan.put_entry(none, named("Gym", :weekly(:friday)))
   expect drawn(plan, 7).texts(:entry) == ["New Year's Day", "Gym", "Water the plants"]
-  plan.put_entry(none, "Rent", :monthly_date(1), true)
+  plan.put_entry(none, named("Rent", :monthly_date(1)))
   expect drawn(plan, 7).texts(:entry) == ["New Year's Day", "+2 more", "Water the plants"]
 }
 

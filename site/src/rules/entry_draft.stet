@@ -60,39 +60,52 @@ pub fn EntryDraft.of(original: Entry, usual_start: Date) -> EntryDraft {
   }
 }
 
-// Returns none while a field that the pattern needs is blank, or names a date such as 31 April.
-pub fn EntryDraft.repeat(self) -> Repeat? {
+// Why a form can't be saved yet.
+pub table Mistake | advice: Str {
+  bad_date        | "Choose a date in the years 1900 to 2999."
+  bad_weeks       | "Choose from 1 to 52 weeks."
+  no_such_day     | "Choose a day that the month has."
+}
+
+// The entry gets its id when it's put in a plan.
+pub fn EntryDraft.entry(self) -> Entry {
+  Entry { id: 0, title: @title.trim(), repeat: @repeat(), is_on_months: @is_on_months }
+}
+
+pub fn EntryDraft.mistake(self) -> Mistake? {
+  _ = @entry() catch found { return found }
+  none
+}
+
+// Fails while a field that the pattern needs is blank, or names a date such as 31 April.
+fn EntryDraft.repeat(self) -> Repeat {
   match @pattern {
-    :once => :once(try @start_day())
+    :once => :once(planner_day(@start))
     :weekly => :weekly(@weekday)
-    :every_few_weeks => :every_few_weeks(try @weeks, try @start_day())
-    :monthly_date => :monthly_date(try @date)
+    :every_few_weeks => :every_few_weeks(@weeks else fail Mistake.bad_weeks, planner_day(@start))
+    :monthly_date => :monthly_date(@date else fail Mistake.no_such_day)
     :monthly_weekday => :monthly_weekday(@ordinal, @weekday)
     :yearly_date => {
-      date = try @date
+      date = @date else fail Mistake.no_such_day
       in_leap_year = Month { year: 2000, number: @month }
-      if date <= in_leap_year.length() { :yearly_date(@month, date) } else { none }
+      if date > in_leap_year.length() { fail Mistake.no_such_day }
+      :yearly_date(@month, date)
     }
     :yearly_weekday => :yearly_weekday(@month, @ordinal, @weekday)
   }
 }
 
-// What to ask for while `repeat` gives none.
-pub fn EntryDraft.advice(self) -> Text {
-  match @pattern {
-    :every_few_weeks if @weeks is none => "Choose from 1 to 52 weeks."
-    :once | :every_few_weeks => "Choose a date in the years 1900 to 2999."
-    else => "Choose a day that the month has."
-  }
+fn planner_day(field: Date?) -> PlannerDay {
+  date = field else fail Mistake.bad_date
+  PlannerDay.of(date.day_number()) else fail Mistake.bad_date
 }
 
-fn EntryDraft.start_day(self) -> PlannerDay? { PlannerDay.of((try @start).day_number()) }
-
-test "opening an entry's form doesn't change how it repeats" (original: Entry, start: Date) {
+test "opening an entry's form and saving it changes nothing" (original: Entry, start: Date) {
+  draft = EntryDraft.of(original, start)
   if original.repeat is :yearly_date(month, date) and Date.of(2028, month, date) is none {
-    expect EntryDraft.of(original, start).repeat() is none
+    expect draft.mistake() == :no_such_day
   } else {
-    expect EntryDraft.of(original, start).repeat() == original.repeat
+    expect draft.entry() == Entry { ..original, id: 0, title: original.title.trim() }
   }
 }
 

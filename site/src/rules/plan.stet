@@ -141,8 +141,9 @@ pub fn Plan.month_entries_on(self, day: Day) -> List<Entry> {
 }
 
 // Replaces `original`. If there's none, or another tab has changed it since, this adds an entry.
-pub fn Plan.put_entry(edit self, original: Entry?, title: Str, repeat: Repeat, is_on_months: Bool) {
-  claim any it in @entries { it == Entry { id: it.id, title, repeat, is_on_months } }
+// Either way, it's the plan that chooses the id.
+pub fn Plan.put_entry(edit self, original: Entry?, saved: Entry) {
+  claim any it in @entries { it == Entry { ..saved, id: it.id } }
 
   // No other entry is lost, changed or moved.
   claim every i, other in old @entries { other == original or @entries.get(i) == other }
@@ -151,11 +152,11 @@ pub fn Plan.put_entry(edit self, original: Entry?, title: Str, repeat: Repeat, i
   claim if old @entries.any(it => it == original) { @entries.size == old @entries.size }
 
   if @entries.find_where(it => it == original) is some(index) {
-    @entries[index] = Entry { id: @entries[index].id, title, repeat, is_on_months }
+    @entries[index] = Entry { ..saved, id: @entries[index].id }
     return
   }
 
   var free = 1
   while @entries.any(it => it.id == free) { free += 1 }
-  @entries.push(Entry { id: free, title, repeat, is_on_months })
+  @entries.push(Entry { ..saved, id: free })
 }

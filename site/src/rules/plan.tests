@@ -23,8 +23,8 @@ test "a saved plan whose entries share an id isn't read" {
 test "editing an entry that has changed meanwhile keeps both versions" {
   var changing = starter
   payday = starter.entries[0]
-  changing.put_entry(payday, "Wages", payday.repeat, true)
-  changing.put_entry(payday, "Salary", payday.repeat, true)
+  changing.put_entry(payday, Entry { ..payday, title: "Wages" })
+  changing.put_entry(payday, Entry { ..payday, title: "Salary" })
   expect changing.entries.map(it => it.title)
     == ["Wages", "Book club", "New Year's Day", "Water the plants", "Salary"]
 }

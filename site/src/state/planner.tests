@@ -3,7 +3,7 @@ import json
 import test_tabs { BrowserTab, css, open_blank_tab, open_tab, wait }
 import ../rules/block { Options }
 import ../rules/entry { Entry }
-import ../rules/samples { date, range }
+import ../rules/samples { date, named, range }
 import ../rules/templates { templates }
 
 with test_tabs
@@ -46,7 +46,7 @@ test "deleting an entry doesn't delete another that has taken its id" {
   tab = open_tool("Entries")
   _ = miss_a_save(tab, plan => {
     plan.entries = plan.entries.filter(it => it.title != "Payday")
-    plan.put_entry(none, "Choir", :weekly(:monday), true)
+    plan.put_entry(none, named("Choir", :weekly(:monday)))
   })
 
   tab.click("Delete Payday")

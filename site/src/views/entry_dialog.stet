@@ -19,14 +19,12 @@ pub view EntryDialog(original: Entry?, on.close) {
   live heading = if original is none { "New entry" } else { "Edit entry" }
 
   fn save() {
-    repeat = @draft.repeat() else return
+    saved = @draft.entry() catch _ { return }
 
     // Saving an entry erases no other, so it can go into a plan that this tab hasn't shown.
     planner.catch_up()
-    planner.change(
-      plan => plan.put_entry(original, @draft.title.trim(), repeat, @draft.is_on_months)
-    )
-    reading.turn_to_first(repeat)
+    planner.change(plan => plan.put_entry(original, saved))
+    reading.turn_to_first(saved.repeat)
     on.close()
   }
 
@@ -49,7 +47,7 @@ pub view EntryDialog(original: Entry?, on.close) {
       <Preview draft={@draft}/>
       <footer>
         <button type="button" on.click={on.close()}>"Cancel"</button>
-        <button class="primary" disabled={@draft.title.is_blank() or @draft.repeat() is none}>
+        <button class="primary" disabled={@draft.title.is_blank() or @draft.mistake() is not none}>
           "Save entry"
         </button>
       </footer>
@@ -100,8 +98,11 @@ view PatternFields(edit draft: EntryDraft) {
 
 view Preview(draft: EntryDraft) {
   <div class="preview" role="status">
-    if draft.repeat() is some(chosen) {
-      days = chosen.days_in(planner.current.range)
+    if draft.mistake() is some(mistake) {
+      <strong>{mistake.advice}</strong>
+    } else {
+      chosen = draft.entry() catch _ { panic("the form has no mistake") }
+      days = chosen.repeat.days_in(planner.current.range)
       first =
         days[..min(days.size, dates_shown)].map(day => "{weekday_of(day).short()} {date_text(day)}")
       if days.is_empty() {
@@ -112,11 +113,9 @@ view Preview(draft: EntryDraft) {
           {first.join(", ")} if days.size > dates_shown { "…" }
         </span>
       }
-      if chosen is :monthly_date(29..=31) | :yearly_date(2, 29) {
+      if chosen.repeat is :monthly_date(29..=31) | :yearly_date(2, 29) {
         <small>"In a month that's too short, it goes on the last day."</small>
       }
-    } else {
-      <strong>{draft.advice()}</strong>
     }
   </div>
 }
