@@ -78,6 +78,13 @@ fn entries_from(first: Int) -> List<Entry> {
     Entry { id: 4, title: "A", repeat: :every_few_weeks(4, first) },
     Entry { id: 5, title: "C", repeat: :monthly_date(31) },
     Entry { id: 6, title: "F", repeat: :monthly_weekday(:last, :friday) },
+    Entry {
+      id: 7,
+      title: "G",
+      repeat: :weekly(:tuesday),
+      first_day: first + 8,
+      last_day: first + 29,
+    },
   ]
 }
 

@@ -4,6 +4,7 @@ import time { Date }
 import ../rules/block { Block, Kind, Options, Ruling, Section }
 import ../rules/book { Subject }
 import ../rules/calendar { Day, Month, Weekday }
+import ../rules/entry { Entry }
 import ../rules/frame { Frame }
 import ../rules/layout { Layout }
 import ../rules/plan { Paper, Plan, section_of }
@@ -38,9 +39,15 @@ fn reference_to(scene: Scene, subject: Subject) -> List<Text> {
   ["p. {at + 1}"]
 }
 
+fn is_due(entry: Entry, day: Day) -> Bool {
+  is_early = entry.first_day is some(first) and day < first
+  is_late = entry.last_day is some(last) and day > last
+  entry.repeat.falls_on(day) and not is_early and not is_late
+}
+
 fn titles_on(scene: Scene, day: Day, on_calendar: Bool = false) -> List<Text> {
   if not scene.plan.range.has(day) { return [] }
-  due = scene.plan.entries.filter(it => it.repeat.falls_on(day))
+  due = scene.plan.entries.filter(it => is_due(it, day))
   due.filter(it => it.is_on_months or not on_calendar).map(it => it.title)
 }
 

@@ -1,7 +1,7 @@
 // Entries that are printed on the days they fall on, and the ways that they can repeat.
 import time
 import ./calendar {
-  DateRange, Day, Month, PlannerDay, Weekday, date_of, date_text, month_name, month_of, weekday_of,
+  Day, Month, PlannerDay, Weekday, date_of, date_text, month_name, month_of, weekday_of,
 }
 
 pub type Ordinal = first | second | third | fourth | last
@@ -16,7 +16,28 @@ pub type Repeat =
   | yearly_date(month: time.Month, date: time.Day)
   | yearly_weekday(month: time.Month, ordinal: Ordinal, weekday: Weekday)
 
-pub data Entry { key id: Int, title: Text, repeat: Repeat, is_on_months: Bool = true }
+// `first_day` and `last_day` trim the days that its repeat gives it, and are both included.
+pub data Entry {
+  key id: Int,
+  title: Text,
+  repeat: Repeat,
+  is_on_months: Bool = true,
+  first_day: PlannerDay? = none,
+  last_day: PlannerDay? = none,
+} where takes_dates(repeat, first_day, last_day)
+
+// An entry has no date that its form wouldn't show, and doesn't end before it starts.
+fn takes_dates(repeat: Repeat, first: PlannerDay?, last: PlannerDay?) -> Bool {
+  match repeat {
+    :once(_) => first is none and last is none
+    :every_few_weeks(_, from) => first is none and not are_backward(from, last)
+    else => not are_backward(first, last)
+  }
+}
+
+pub fn are_backward(first: PlannerDay?, last: PlannerDay?) -> Bool {
+  first is some(from) and last is some(to) and to < from
+}
 
 // Finds a day such as the second Tuesday or the last Friday.
 fn nth_weekday(month: Month, ordinal: Ordinal, weekday: Weekday) -> Int {
@@ -85,13 +106,29 @@ pub fn Repeat.falls_on(self, day: Day) -> Bool {
   }
 }
 
-pub fn Repeat.days_in(self, range: DateRange) -> List<Int> {
-  claim result == range.days().filter(day => @is_due(day))
-
-  range.days().filter(day => @falls_on(day))
+pub spec fn Entry.is_due(self, day: Day) -> Bool {
+  @repeat.is_due(day)
+    and (if @first_day is some(first) { first <= day })
+    and (if @last_day is some(last) { day <= last })
 }
 
-pub fn Repeat.description(self) -> Text {
+pub fn Entry.falls_on(self, day: Day) -> Bool {
+  claim result == @is_due(day)
+
+  (@first_day else day) <= day <= (@last_day else day) and @repeat.falls_on(day)
+}
+
+// Such as "Every Thursday, from 9 Sep 2027 to 16 Dec 2027".
+pub fn Entry.description(self) -> Text {
+  @repeat.description() + match (@first_day, @last_day) {
+    (some(first), some(last)) => ", from {date_text(first)} to {date_text(last)}"
+    (some(first), none) => ", from {date_text(first)}"
+    (none, some(last)) => ", until {date_text(last)}"
+    (none, none) => ""
+  }
+}
+
+fn Repeat.description(self) -> Text {
   match self {
     :once(day) => "Once, on {date_text(day)}"
     :weekly(weekday) => "Every {weekday.title}"

@@ -1,9 +1,11 @@
 import ./calendar { date_of }
-import ./samples { day, range }
+import ./samples { day, named, range, trimmed }
 
-fn dates(repeat: Repeat, from: Str, to: Str) -> Text {
-  repeat.days_in(range(from, to)).map(it => "{date_of(it)}").join(" ")
+fn dates_of(entry: Entry, from: Str, to: Str) -> Text {
+  range(from, to).days().filter(it => entry.falls_on(it)).map(it => "{date_of(it)}").join(" ")
 }
+
+fn dates(repeat: Repeat, from: Str, to: Str) -> Text { dates_of(named("", repeat), from, to) }
 
 test "the last Friday is the fifth one in a month that has five" {
   expect dates(:monthly_weekday(:last, :friday), "2027-01-01", "2027-04-30")
@@ -64,4 +66,23 @@ test "each repeat says what it is" {
     == "The fourth Thursday of November"
   expect [1, 2, 3, 4, 11, 13, 21, 23, 31].map(date => "{date}{suffix(date)}").join(" ")
     == "1st 2nd 3rd 4th 11th 13th 21st 23rd 31st"
+}
+
+test "a first and a last date are included, and move no day" {
+  rent = trimmed(named("Rent", :monthly_date(31)), "2027-02-01", "2027-04-29")
+  expect dates_of(rent, "2027-01-01", "2027-12-31") == "2027-02-28 2027-03-31"
+  piano = trimmed(named("Piano", :weekly(:thursday)), "2027-09-09", "2027-09-16")
+  expect dates_of(piano, "2027-01-01", "2027-12-31") == "2027-09-09 2027-09-16"
+  expect dates_of(Entry { ..piano, first_day: none }, "2027-09-01", "2027-12-31")
+    == "2027-09-02 2027-09-09 2027-09-16"
+  expect dates_of(Entry { ..piano, last_day: none }, "2027-01-01", "2027-09-23")
+    == "2027-09-09 2027-09-16 2027-09-23"
+}
+
+test "an entry says which dates it has" {
+  piano = trimmed(named("Piano", :weekly(:thursday)), "2027-09-09", "2027-12-16")
+  expect piano.description() == "Every Thursday, from 9 Sep 2027 to 16 Dec 2027"
+  expect Entry { ..piano, first_day: none }.description() == "Every Thursday, until 16 Dec 2027"
+  expect Entry { ..piano, last_day: none }.description() == "Every Thursday, from 9 Sep 2027"
+  expect named("Piano", :weekly(:thursday)).description() == "Every Thursday"
 }

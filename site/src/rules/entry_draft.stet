@@ -2,7 +2,7 @@
 // another pattern loses nothing that was filled in.
 import time { Date }
 import ./calendar { Month, PlannerDay, Weekday, date_of }
-import ./entry { Entry, Ordinal, Repeat, Weeks }
+import ./entry { Entry, Ordinal, Repeat, Weeks, are_backward }
 
 pub table Pattern | title: Str {
   once            | "Just once"
@@ -14,6 +14,11 @@ pub table Pattern | title: Str {
   yearly_weekday  | "Yearly, on a weekday"
 }
 
+pub fn Pattern.takes_last_day(self) -> Bool { self != :once }
+
+// "Every few weeks" has its first date already.
+pub fn Pattern.takes_first_day(self) -> Bool { @takes_last_day() and self != :every_few_weeks }
+
 pub data EntryDraft {
   title: Text = "",
   pattern: Pattern = :monthly_weekday,
@@ -24,13 +29,17 @@ pub data EntryDraft {
   month: time.Month = 1,
   date: time.Day? = 1,
   is_on_months: Bool = true,
+  first_day: Date? = none,
+  last_day: Date? = none,
 }
 
 pub fn EntryDraft.of(original: Entry, usual_start: Date) -> EntryDraft {
   base = EntryDraft {
     title: original.title,
-    start: usual_start,
+    start: original.first_day.map(day => date_of(day)) else usual_start,
     is_on_months: original.is_on_months,
+    first_day: original.first_day.map(day => date_of(day)),
+    last_day: original.last_day.map(day => date_of(day)),
   }
 
   match original.repeat {
@@ -60,16 +69,26 @@ pub fn EntryDraft.of(original: Entry, usual_start: Date) -> EntryDraft {
   }
 }
 
+// Whether it uses a field that a plain birthday has no need of.
+pub fn EntryDraft.has_extras(self) -> Bool { @first_day is not none or @last_day is not none }
+
 // Why a form can't be saved yet.
 pub table Mistake | advice: Str {
   bad_date        | "Choose a date in the years 1900 to 2999."
   bad_weeks       | "Choose from 1 to 52 weeks."
   no_such_day     | "Choose a day that the month has."
+  backward_dates  | "The last date can't come before the first."
 }
 
 // The entry gets its id when it's put in a plan.
 pub fn EntryDraft.entry(self) -> Entry {
-  Entry { id: 0, title: @title.trim(), repeat: @repeat(), is_on_months: @is_on_months }
+  repeat = @repeat()
+  first_day = if @pattern.takes_first_day() { day_if_given(@first_day) } else { none }
+  last_day = if @pattern.takes_last_day() { day_if_given(@last_day) } else { none }
+  first = if repeat is :every_few_weeks(_, from) { some(from) } else { first_day }
+  if are_backward(first, last_day) { fail Mistake.backward_dates }
+
+  Entry { id: 0, title: @title.trim(), repeat, is_on_months: @is_on_months, first_day, last_day }
 }
 
 pub fn EntryDraft.mistake(self) -> Mistake? {
@@ -98,6 +117,15 @@ fn EntryDraft.repeat(self) -> Repeat {
 fn planner_day(field: Date?) -> PlannerDay {
   date = field else fail Mistake.bad_date
   PlannerDay.of(date.day_number()) else fail Mistake.bad_date
+}
+
+fn day_if_given(field: Date?) -> PlannerDay? {
+  if field is none { none } else { planner_day(field) }
+}
+
+test "whatever a form holds, it gives an entry or names a mistake" (draft: EntryDraft) {
+  saved = draft.entry() catch _ { return }
+  expect EntryDraft.of(saved, date_of(0)).entry() == saved
 }
 
 test "opening an entry's form and saving it changes nothing" (original: Entry, start: Date) {

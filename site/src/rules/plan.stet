@@ -4,7 +4,7 @@ import time { Date }
 import ./block { Section }
 import ./book { Book, Subject }
 import ./calendar { DateRange, Day, Month, Weekday }
-import ./entry { Entry, Repeat }
+import ./entry { Entry }
 import ./layout { Layout }
 import ./outline { Outline, Straddle }
 import ./templates { templates }
@@ -124,11 +124,27 @@ pub fn Plan.book(self) -> Book {
   @outline().bind()
 }
 
-pub fn Plan.entries_on(self, day: Day) -> List<Entry> {
-  claim result
-    == @entries.filter(it => @range.first <= day <= @range.last and it.repeat.is_due(day))
+// Whether an entry belongs on a day of this book.
+pub spec fn Plan.calls_for(self, entry: Entry, day: Day) -> Bool {
+  @range.first <= day <= @range.last and entry.is_due(day)
+}
 
-  @entries.filter(it => @range.has(day) and it.repeat.falls_on(day))
+pub fn Plan.has_on(self, entry: Entry, day: Day) -> Bool {
+  claim result == @calls_for(entry, day)
+
+  @range.has(day) and entry.falls_on(day)
+}
+
+pub fn Plan.days_of(self, entry: Entry) -> List<Int> {
+  claim result == @range.days().filter(day => @calls_for(entry, day))
+
+  @range.days().filter(day => @has_on(entry, day))
+}
+
+pub fn Plan.entries_on(self, day: Day) -> List<Entry> {
+  claim result == @entries.filter(it => @calls_for(it, day))
+
+  @entries.filter(it => @has_on(it, day))
 }
 
 // The entries that a calendar shows, which leave out the small routines.

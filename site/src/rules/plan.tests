@@ -43,3 +43,21 @@ test "a saved plan that the controls couldn't have made isn't read" {
   saved = json.encode(starter)
   expect saved.contains(good) and json.try_decode<Plan>(saved.replace(good, bad)) is none
 }
+
+// Whether a saved plan is read if its only entry has these fields, besides an id and a title.
+fn reads_entry(fields: Str) -> Bool {
+  saved = json.encode(Plan { ..starter, entries: [] })
+  entries = `"entries":[{"id":1,"title":"A",` + fields + "}]"
+  json.try_decode<Plan>(saved.replace(`"entries":[]`, entries)) is not none
+}
+
+test reads_entry {
+  `"repeat":{"weekly":"monday"},"first_day":9,"last_day":9` => true
+  `"repeat":{"weekly":"monday"},"first_day":9,"last_day":8` => false
+  `"repeat":{"weekly":"monday"},"last_day":376200`          => false
+  `"repeat":{"every_few_weeks":[2,9]},"last_day":9`         => true
+  `"repeat":{"every_few_weeks":[2,9]},"last_day":8`         => false
+  `"repeat":{"every_few_weeks":[2,9]},"first_day":10`       => false
+  `"repeat":{"once":9}`                                     => true
+  `"repeat":{"once":9},"last_day":9`                        => false
+}

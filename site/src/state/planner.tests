@@ -189,3 +189,36 @@ test "a plan that an earlier version saved is carried on" {
   tab.reload()
   expect tab.value("Cover title") == "Mine"
 }
+
+// The entries of a design, as they were saved before an entry could have times, dates or breaks.
+const earlier_entries = [
+  `{"id":1,"title":"Piano 17:00","repeat":{"weekly":"thursday"},"is_on_months":true}`,
+  `{"id":2,"title":"Vet","repeat":{"once":20825},"is_on_months":false}`,
+  `{"id":3,"title":"Bins","repeat":{"every_few_weeks":[2,20826]},"is_on_months":true}`,
+  `{"id":4,"title":"Rent","repeat":{"monthly_date":4},"is_on_months":true}`,
+  `{"id":5,"title":"Club","repeat":{"monthly_weekday":["first","tuesday"]},"is_on_months":true}`,
+  `{"id":6,"title":"Ada","repeat":{"yearly_date":[1,9]},"is_on_months":true}`,
+  `{"id":7,"title":"Fair","repeat":{"yearly_weekday":[1,"second","sunday"]},"is_on_months":true}`,
+]
+
+test "a design from before entries had times opens, and prints as it did" {
+  columns = templates(:weekly)[1].layout
+  text = json.encode(Plan { ..Plan.starter(date("2027-01-01")), weekly: columns, entries: [] })
+    .replace(`"entries":[]`, "\"entries\":[{earlier_entries.join(",")}]")
+  tab = open_tab("/")
+  if each(true, false) {
+    tab.store(:unsent, "plan", text)
+    tab.reload()
+  } else {
+    tab.add_file("planner.json", "application/json", text.bytes)
+    tab.type("Open a copy", "planner.json")
+  }
+
+  tab.click("Entries")
+  tab.click("Turn to Piano 17:00")
+  expect tab.count(css(".unread")) == 0
+  expect tab.texts(css(".text-date, .text-entry")).join(", ")
+    == "4, Rent, 5, Club, 6, 7, Piano 17:00, Vet, 8, Bins, 9, Ada, 10, Fair"
+  seven = tab.bounding_boxes(css(".right .text-quiet", text: "07"))[0]
+  expect tab.bounding_boxes(css(".text-entry")).all(it => it.y < seven.y)
+}

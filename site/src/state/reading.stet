@@ -1,7 +1,7 @@
 // Where the book lies open. An opening is two facing pages, and opening 0 has only page 1.
 import ../rules/book { Subject }
 import ../rules/calendar { month_of, week_of }
-import ../rules/entry { Repeat }
+import ../rules/entry { Entry }
 import ./planner
 
 // The bookmark follows its subject when the pages are numbered again. If the subject has left the
@@ -35,8 +35,8 @@ pub fn turn_to_subject(subject: Subject) {
   if planner.book.page_of(subject) is some(number) { turn_to(number) }
 }
 
-// Turns to the first week that has an entry which repeats in this way.
-pub fn turn_to_first(repeat: Repeat) {
-  day = repeat.days_in(planner.current.range).first() else return
+// Turns to the first week that has this entry.
+pub fn turn_to_first(entry: Entry) {
+  day = planner.current.days_of(entry).first() else return
   turn_to_subject(:week(week_of(day, planner.current.first_weekday)))
 }

@@ -4,6 +4,8 @@
   gap: 0.75rem;
 }
 
+.extras { justify-self: start; }
+
 .preview {
   display: grid;
   gap: 0.2rem;

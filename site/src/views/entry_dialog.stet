@@ -16,6 +16,9 @@ fn first_draft(original: Entry?) -> EntryDraft {
 pub view EntryDialog(original: Entry?, on.close) {
   var draft = first_draft(original)
 
+  // Once these fields are shown they stay, so that nothing out of sight is saved.
+  var shows_extras = first_draft(original).has_extras()
+
   live heading = if original is none { "New entry" } else { "Edit entry" }
 
   fn save() {
@@ -24,7 +27,7 @@ pub view EntryDialog(original: Entry?, on.close) {
     // Saving an entry erases no other, so it can go into a plan that this tab hasn't shown.
     planner.catch_up()
     planner.change(plan => plan.put_entry(original, saved))
-    reading.turn_to_first(saved.repeat)
+    reading.turn_to_first(saved)
     on.close()
   }
 
@@ -41,6 +44,13 @@ pub view EntryDialog(original: Entry?, on.close) {
         </select>
       </label>
       <PatternFields draft={edit @draft}/>
+      if @shows_extras {
+        <ExtraFields draft={edit @draft}/>
+      } else {
+        <button type="button" class="link extras" on.click={@shows_extras = true}>
+          "Add times, dates or breaks"
+        </button>
+      }
       <label>
         <input type="checkbox" checked={edit @draft.is_on_months}/>"Show it on the calendars too"
       </label>
@@ -96,13 +106,24 @@ view PatternFields(edit draft: EntryDraft) {
   </div>
 }
 
+view ExtraFields(edit draft: EntryDraft) {
+  if @draft.pattern.takes_last_day() {
+    <div class="pair">
+      if @draft.pattern.takes_first_day() {
+        <label>"First date" <input type="date" value={edit @draft.first_day}/></label>
+      }
+      <label>"Last date" <input type="date" value={edit @draft.last_day}/></label>
+    </div>
+  }
+}
+
 view Preview(draft: EntryDraft) {
   <div class="preview" role="status">
     if draft.mistake() is some(mistake) {
       <strong>{mistake.advice}</strong>
     } else {
       chosen = draft.entry() catch _ { panic("the form has no mistake") }
-      days = chosen.repeat.days_in(planner.current.range)
+      days = planner.current.days_of(chosen)
       first =
         days[..min(days.size, dates_shown)].map(day => "{weekday_of(day).short()} {date_text(day)}")
       if days.is_empty() {

@@ -50,16 +50,16 @@ fn reorder(edit changing: Plan, move: sortable.Move<Int>) {
 }
 
 view EntryRow(item: Entry, on.open) {
-  live times = item.repeat.days_in(planner.current.range).size
+  live times = planner.current.days_of(item).size
 
   <div class="entry">
     <button
       class="plain about"
       aria-label="Turn to {item.title}"
-      on.click={reading.turn_to_first(item.repeat)}
+      on.click={reading.turn_to_first(item)}
     >
       <strong>{item.title}</strong>
-      <small>{item.repeat.description()}</small>
+      <small>{item.description()}</small>
       <small class="times">
         if @times == 0 { "Not in this book" } else { {@times.with_noun("time", "times")} }
       </small>

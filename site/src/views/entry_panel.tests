@@ -136,3 +136,30 @@ test "whichever field keeps an entry from being saved, the form says what that f
     expect not tab.is_disabled("Save entry")
   }
 }
+
+test "a first and a last date trim the preview, the count and the week that's turned to" {
+  tab = open_entries()
+  start_entry(tab, "Rent", "Monthly, on a date")
+  tab.type("Day of the month", "31")
+  expect not tab.is_visible("First date")
+  tab.click("Add times, dates or breaks")
+  tab.type("First date", "2027-02-01")
+  tab.type("Last date", "2027-01-31")
+  expect tab.is_disabled("Save entry")
+  expect tab.texts(css(".preview")) == ["The last date can't come before the first."]
+  tab.type("Last date", "2027-04-29")
+  expect tab.texts(css(".preview span")) == ["Sun 28 Feb 2027, Wed 31 Mar 2027"]
+  tab.click("Save entry")
+  expect tab.texts(css(".entry small"))[8..]
+    == ["The 31st of each month, from 1 Feb 2027 to 29 Apr 2027", "2 times"]
+  expect tab.texts(css(".text-date, .text-entry")).join(" ").ends_with("28 Water the plants Rent")
+
+  // Its form opens with the dates in sight, and a pattern that has no use for them leaves them out.
+  tab.click("Edit Rent")
+  expect tab.is_visible("First date") and tab.value("Last date") == "2027-04-29"
+  tab.type("Repeats", "Every few weeks")
+  tab.type("Starting on", "2027-04-30")
+  expect tab.is_disabled("Save entry") and not tab.is_visible("First date")
+  tab.type("Repeats", "Just once")
+  expect tab.texts(css(".preview span")) == ["Fri 30 Apr 2027"]
+}
