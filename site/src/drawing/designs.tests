@@ -81,7 +81,7 @@ fn entries_from(first: Int) -> List<Entry> {
     Entry {
       id: 7,
       title: "G",
-      repeat: :weekly(:tuesday),
+      repeat: :weekly_on([:tuesday, :saturday]),
       first_day: first + 8,
       last_day: first + 29,
     },

@@ -6,10 +6,13 @@ import ./calendar {
 
 pub type Ordinal = first | second | third | fourth | last
 pub type Weeks = Int where 1 <= it <= 52, "Choose from 1 to 52 weeks."
+pub type Weekdays = List<Weekday> where it.size > 0
 
+// `weekly` is how a single weekday has always been saved, and `weekly_on` is for several.
 pub type Repeat =
   | once(day: PlannerDay)
   | weekly(weekday: Weekday)
+  | weekly_on(weekdays: Weekdays)
   | every_few_weeks(weeks: Weeks, from: PlannerDay)
   | monthly_date(date: time.Day)
   | monthly_weekday(ordinal: Ordinal, weekday: Weekday)
@@ -67,6 +70,7 @@ pub spec fn Repeat.is_due(self, day: Day) -> Bool {
   match self {
     :once(only) => day == only
     :weekly(weekday) => date.weekday() == Int(weekday) + 1
+    :weekly_on(weekdays) => any weekday in weekdays { date.weekday() == Int(weekday) + 1 }
     :every_few_weeks(weeks, from) => any turns in 0..=day - from { day == from + 7 * weeks * turns }
     :monthly_date(wanted) => is_on_date(date, wanted)
     :monthly_weekday(ordinal, weekday) => is_on_weekday(date, ordinal, weekday)
@@ -97,6 +101,7 @@ pub fn Repeat.falls_on(self, day: Day) -> Bool {
   match self {
     :once(only) => day == only
     :weekly(weekday) => weekday_of(day) == weekday
+    :weekly_on(weekdays) => weekdays.has(weekday_of(day))
     :every_few_weeks(weeks, from) => day >= from and (day - from) % (7 * weeks) == 0
     :monthly_date(date) => day == nth_day(month, date)
     :monthly_weekday(ordinal, weekday) => day == nth_weekday(month, ordinal, weekday)
@@ -132,6 +137,7 @@ fn Repeat.description(self) -> Text {
   match self {
     :once(day) => "Once, on {date_text(day)}"
     :weekly(weekday) => "Every {weekday.title}"
+    :weekly_on(weekdays) => "Every {listed(weekdays)}"
     :every_few_weeks(1, from) => "Every week from {date_text(from)}"
     :every_few_weeks(weeks, from) => "Every {weeks} weeks from {date_text(from)}"
     :monthly_date(date) => "The {date}{suffix(date)} of each month"
@@ -140,6 +146,13 @@ fn Repeat.description(self) -> Text {
     :yearly_weekday(month, ordinal, weekday) =>
       "The {ordinal.name} {weekday.title} of {month_name(month)}"
   }
+}
+
+// Such as "Monday, Wednesday and Friday".
+fn listed(weekdays: Weekdays) -> Text {
+  var names = Weekday.all.filter(it => weekdays.has(it)).map(it => Text(it.title))
+  last = names.pop() else panic("there's a weekday")
+  if names.is_empty() { last } else { "{names.join(", ")} and {last}" }
 }
 
 table suffix(date: time.Day) -> Str {

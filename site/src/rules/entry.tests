@@ -86,3 +86,11 @@ test "an entry says which dates it has" {
   expect Entry { ..piano, last_day: none }.description() == "Every Thursday, from 9 Sep 2027"
   expect named("Piano", :weekly(:thursday)).description() == "Every Thursday"
 }
+
+test "an entry can be on several weekdays" {
+  gym = named("Gym", :weekly_on([:friday, :monday, :wednesday]))
+  expect gym.description() == "Every Monday, Wednesday and Friday"
+  expect Repeat.weekly_on([:sunday, :sunday]).description() == "Every Sunday"
+  expect dates_of(trimmed(gym, "2027-09-01", "2027-09-10"), "2027-01-01", "2027-12-31")
+    == "2027-09-01 2027-09-03 2027-09-06 2027-09-08 2027-09-10"
+}

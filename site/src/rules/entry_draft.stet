@@ -26,6 +26,7 @@ pub data EntryDraft {
   weeks: Weeks? = 2,
   ordinal: Ordinal = :first,
   weekday: Weekday = :monday,
+  weekdays: List<Weekday> = [],
   month: time.Month = 1,
   date: time.Day? = 1,
   is_on_months: Bool = true,
@@ -44,7 +45,8 @@ pub fn EntryDraft.of(original: Entry, usual_start: Date) -> EntryDraft {
 
   match original.repeat {
     :once(day) => EntryDraft { ..base, pattern: :once, start: date_of(day) }
-    :weekly(weekday) => EntryDraft { ..base, pattern: :weekly, weekday }
+    :weekly(weekday) => EntryDraft { ..base, pattern: :weekly, weekday, weekdays: [weekday] }
+    :weekly_on(weekdays) => EntryDraft { ..base, pattern: :weekly, weekday: weekdays[0], weekdays }
     :every_few_weeks(weeks, from) => EntryDraft {
       ..base,
       pattern: :every_few_weeks,
@@ -57,6 +59,7 @@ pub fn EntryDraft.of(original: Entry, usual_start: Date) -> EntryDraft {
       pattern: :monthly_weekday,
       ordinal,
       weekday,
+      weekdays: [weekday],
     }
     :yearly_date(month, date) => EntryDraft { ..base, pattern: :yearly_date, month, date }
     :yearly_weekday(month, ordinal, weekday) => EntryDraft {
@@ -65,8 +68,13 @@ pub fn EntryDraft.of(original: Entry, usual_start: Date) -> EntryDraft {
       month,
       ordinal,
       weekday,
+      weekdays: [weekday],
     }
   }
+}
+
+pub fn EntryDraft.tick(edit self, weekday: Weekday, is_ticked: Bool) {
+  @weekdays = Weekday.all.filter(it => if it == weekday { is_ticked } else { @weekdays.has(it) })
 }
 
 // Whether it uses a field that a plain birthday has no need of.
@@ -77,6 +85,7 @@ pub table Mistake | advice: Str {
   bad_date        | "Choose a date in the years 1900 to 2999."
   bad_weeks       | "Choose from 1 to 52 weeks."
   no_such_day     | "Choose a day that the month has."
+  no_weekday      | "Choose at least one weekday."
   backward_dates  | "The last date can't come before the first."
 }
 
@@ -100,7 +109,11 @@ pub fn EntryDraft.mistake(self) -> Mistake? {
 fn EntryDraft.repeat(self) -> Repeat {
   match @pattern {
     :once => :once(planner_day(@start))
-    :weekly => :weekly(@weekday)
+    :weekly => match @weekdays {
+      [] => fail Mistake.no_weekday
+      [only] => :weekly(only)
+      else => :weekly_on(@weekdays)
+    }
     :every_few_weeks => :every_few_weeks(@weeks else fail Mistake.bad_weeks, planner_day(@start))
     :monthly_date => :monthly_date(@date else fail Mistake.no_such_day)
     :monthly_weekday => :monthly_weekday(@ordinal, @weekday)
@@ -133,7 +146,13 @@ test "opening an entry's form and saving it changes nothing" (original: Entry, s
   if original.repeat is :yearly_date(month, date) and Date.of(2028, month, date) is none {
     expect draft.mistake() == :no_such_day
   } else {
-    expect draft.entry() == Entry { ..original, id: 0, title: original.title.trim() }
+    repeat = if original.repeat is :weekly_on([only]) {
+      Repeat.weekly(only)
+    } else {
+      original.repeat
+    }
+
+    expect draft.entry() == Entry { ..original, id: 0, title: original.title.trim(), repeat }
   }
 }
 

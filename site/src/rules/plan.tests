@@ -52,6 +52,8 @@ fn reads_entry(fields: Str) -> Bool {
 }
 
 test reads_entry {
+  `"repeat":{"weekly_on":["monday","friday"]}`              => true
+  `"repeat":{"weekly_on":[]}`                               => false
   `"repeat":{"weekly":"monday"},"first_day":9,"last_day":9` => true
   `"repeat":{"weekly":"monday"},"first_day":9,"last_day":8` => false
   `"repeat":{"weekly":"monday"},"last_day":376200`          => false

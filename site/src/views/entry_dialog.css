@@ -4,6 +4,8 @@
   gap: 0.75rem;
 }
 
+.weekdays { display: grid; grid-template-columns: repeat(7, minmax(0, 1fr)); gap: 0; }
+.weekdays label { display: grid; gap: 0.2rem; justify-items: center; }
 .extras { justify-self: start; }
 
 .preview {

@@ -67,6 +67,7 @@ pub view EntryDialog(original: Entry?, on.close) {
 
 view PatternFields(edit draft: EntryDraft) {
   <div class="fields">
+    if @draft.pattern == :weekly { <WeekdayChoices draft={edit @draft}/> }
     if @draft.pattern == :every_few_weeks {
       <label>"Weeks apart" <input inputmode="numeric" value={edit @draft.weeks}/></label>
     }
@@ -83,8 +84,6 @@ view PatternFields(edit draft: EntryDraft) {
           for ordinal in Ordinal.all { <option value={ordinal.name}>"The {ordinal.name}"</option> }
         </select>
       </label>
-    }
-    if @draft.pattern is :weekly | :monthly_weekday | :yearly_weekday {
       <label>
         "Weekday"
         <select value={edit @draft.weekday}>
@@ -104,6 +103,23 @@ view PatternFields(edit draft: EntryDraft) {
       </label>
     }
   </div>
+}
+
+view WeekdayChoices(edit draft: EntryDraft) {
+  <fieldset class="weekdays">
+    <legend>"Weekdays"</legend>
+    for weekday in Weekday.all {
+      <label>
+        <input
+          type="checkbox"
+          aria-label={weekday.title}
+          checked={@draft.weekdays.has(weekday)}
+          on.change={@draft.tick(weekday, checked)}
+        />
+        {weekday.short()}
+      </label>
+    }
+  </fieldset>
 }
 
 view ExtraFields(edit draft: EntryDraft) {

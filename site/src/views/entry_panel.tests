@@ -38,7 +38,7 @@ test "each pattern takes its dates from the form's own fields" {
   tab.type("Starting on", "2027-11-16")
   expect tab.texts(css(".preview span")) == ["Tue 16 Nov 2027, Tue 7 Dec 2027, Tue 28 Dec 2027"]
   tab.type("Repeats", "Every week")
-  tab.type("Weekday", "Thursday")
+  tab.click("Thursday")
   expect tab.texts(css(".preview span")) == ["Thu 7 Jan 2027, Thu 14 Jan 2027, Thu 21 Jan 2027…"]
   tab.type("Repeats", "Monthly, on a date")
   tab.type("Day of the month", "30")
@@ -162,4 +162,22 @@ test "a first and a last date trim the preview, the count and the week that's tu
   expect tab.is_disabled("Save entry") and not tab.is_visible("First date")
   tab.type("Repeats", "Just once")
   expect tab.texts(css(".preview span")) == ["Fri 30 Apr 2027"]
+}
+
+test "every week takes several weekdays, and needs one" {
+  tab = open_entries()
+  start_entry(tab, "Gym", "Every week")
+  expect tab.is_disabled("Save entry")
+  expect tab.texts(css(".preview")) == ["Choose at least one weekday."]
+  for weekday in ["Friday", "Sunday", "Monday", "Wednesday", "Sunday"] { tab.click(weekday) }
+  tab.click("Add times, dates or breaks")
+  tab.type("First date", "2027-09-01")
+  tab.type("Last date", "2027-09-10")
+  tab.click("Save entry")
+  expect tab.texts(css(".entry small"))[8..]
+    == ["Every Monday, Wednesday and Friday, from 1 Sep 2027 to 10 Sep 2027", "5 times"]
+  expect tab.texts(css(".text-date, .text-entry")).join(" ")
+    == "30 31 1 Gym 2 3 Gym 4 5 Water the plants"
+  tab.click("Edit Gym")
+  expect tab.is_checked("Wednesday") and not tab.is_checked("Sunday")
 }
