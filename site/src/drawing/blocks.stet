@@ -1,6 +1,7 @@
 // Fills a layout's block with what it holds on one page.
 import ../rules/block { Block, Options }
 import ../rules/calendar { DateRange, Month, date_of, month_of, week_number, weekday_of }
+import ../rules/runs { runs_in }
 import ./area { Area, steps_in }
 import ./calendars { draw_calendar, draw_reference, draw_small_month, points_to_weeks }
 import ./lettering { at_most, shortened }
@@ -111,10 +112,7 @@ fn draw_agenda(edit sketch: Sketch, scene: Scene, area: Area) {
   titles = if scene.subject() is :day(day) {
     scene.plan.entries_on(day).map(entry => entry.title)
   } else {
-    scene.days().flat_map(
-      day => scene.plan.month_entries_on(day)
-        .map(entry => "{weekday_of(day).short()} {date_of(day).day} · {entry.title}")
-    )
+    runs_in(scene.plan, scene.months()[0]).map(run => run.text())
   }
 
   draw_ruling(edit sketch, area, Options { ruling: :lines })

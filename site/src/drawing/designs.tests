@@ -85,6 +85,7 @@ fn entries_from(first: Int) -> List<Entry> {
       first_day: first + 8,
       last_day: first + 29,
     },
+    Entry { id: 8, title: "H", repeat: :several_days, first_day: first + 9, last_day: first + 14 },
   ]
 }
 

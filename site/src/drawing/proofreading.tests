@@ -45,10 +45,14 @@ fn is_due(entry: Entry, day: Day) -> Bool {
   entry.repeat.falls_on(day) and not is_early and not is_late
 }
 
-fn titles_on(scene: Scene, day: Day, on_calendar: Bool = false) -> List<Text> {
+fn due_on(scene: Scene, day: Day, on_calendar: Bool = false) -> List<Entry> {
   if not scene.plan.range.has(day) { return [] }
   due = scene.plan.entries.filter(it => is_due(it, day))
-  due.filter(it => it.is_on_months or not on_calendar).map(it => it.title)
+  due.filter(it => it.is_on_months or not on_calendar)
+}
+
+fn titles_on(scene: Scene, day: Day, on_calendar: Bool = false) -> List<Text> {
+  due_on(scene, day, on_calendar: on_calendar).map(it => it.title)
 }
 
 // Every title is printed, in order, or else the last line counts those that aren't.
@@ -291,15 +295,25 @@ fn check_block(scene: Scene, part: Sketch, block: Block) {
   }
 }
 
+// Each of several days lengthens the line that ended the day before, if there is one.
 fn agenda_of(scene: Scene, month: Month) -> List<Text> {
-  var lines = List<Text>()
+  var lines = List<(Entry, Int, Int)>()
   for day in month.first_day()..=month.last_day() {
-    for title in titles_on(scene, day, on_calendar: true) {
-      lines.push("{weekday_name(day).first_bytes(3)} {date(day).day} · {title}")
+    for entry in due_on(scene, day, on_calendar: true) {
+      if entry.repeat == :several_days
+          and lines.find_where(it => it.0 == entry and it.2 == day - 1) is some(index) {
+        lines[index].2 = day
+      } else {
+        lines.push((entry, day, day))
+      }
     }
   }
 
-  lines
+  lines.map(((entry, first, last)) => {
+    ends: List<Int> = if first == last { [first] } else { [first, last] }
+    dates = ends.map(day => "{weekday_name(day).first_bytes(3)} {date(day).day}")
+    "{dates.join(" – ")} · {entry.title}"
+  })
 }
 
 fn proofread(plan: Plan) {

@@ -9,8 +9,10 @@ pub type Weeks = Int where 1 <= it <= 52, "Choose from 1 to 52 weeks."
 pub type Weekdays = List<Weekday> where it.size > 0
 
 // `weekly` is how a single weekday has always been saved, and `weekly_on` is for several.
+// `several_days` is every day, between the two dates that its entry has.
 pub type Repeat =
   | once(day: PlannerDay)
+  | several_days
   | weekly(weekday: Weekday)
   | weekly_on(weekdays: Weekdays)
   | every_few_weeks(weeks: Weeks, from: PlannerDay)
@@ -33,6 +35,7 @@ pub data Entry {
 fn takes_dates(repeat: Repeat, first: PlannerDay?, last: PlannerDay?) -> Bool {
   match repeat {
     :once(_) => first is none and last is none
+    :several_days => first is some(from) and last is some(to) and from <= to
     :every_few_weeks(_, from) => first is none and not are_backward(from, last)
     else => not are_backward(first, last)
   }
@@ -69,6 +72,7 @@ pub spec fn Repeat.is_due(self, day: Day) -> Bool {
   date = date_of(day)
   match self {
     :once(only) => day == only
+    :several_days => true
     :weekly(weekday) => date.weekday() == Int(weekday) + 1
     :weekly_on(weekdays) => any weekday in weekdays { date.weekday() == Int(weekday) + 1 }
     :every_few_weeks(weeks, from) => any turns in 0..=day - from { day == from + 7 * weeks * turns }
@@ -100,6 +104,7 @@ pub fn Repeat.falls_on(self, day: Day) -> Bool {
   month = month_of(day)
   match self {
     :once(only) => day == only
+    :several_days => true
     :weekly(weekday) => weekday_of(day) == weekday
     :weekly_on(weekdays) => weekdays.has(weekday_of(day))
     :every_few_weeks(weeks, from) => day >= from and (day - from) % (7 * weeks) == 0
@@ -136,6 +141,7 @@ pub fn Entry.description(self) -> Text {
 fn Repeat.description(self) -> Text {
   match self {
     :once(day) => "Once, on {date_text(day)}"
+    :several_days => "Every day"
     :weekly(weekday) => "Every {weekday.title}"
     :weekly_on(weekdays) => "Every {listed(weekdays)}"
     :every_few_weeks(1, from) => "Every week from {date_text(from)}"

@@ -6,6 +6,7 @@ import ./entry { Entry, Ordinal, Repeat, Weeks, are_backward }
 
 pub table Pattern | title: Str {
   once            | "Just once"
+  several_days    | "Several days"
   weekly          | "Every week"
   every_few_weeks | "Every few weeks"
   monthly_date    | "Monthly, on a date"
@@ -14,15 +15,16 @@ pub table Pattern | title: Str {
   yearly_weekday  | "Yearly, on a weekday"
 }
 
-pub fn Pattern.takes_last_day(self) -> Bool { self != :once }
+// Whether the dates that trim an entry are offered. The other patterns have their own already.
+pub fn Pattern.takes_last_day(self) -> Bool { self is not :once | :several_days }
 
-// "Every few weeks" has its first date already.
 pub fn Pattern.takes_first_day(self) -> Bool { @takes_last_day() and self != :every_few_weeks }
 
 pub data EntryDraft {
   title: Text = "",
   pattern: Pattern = :monthly_weekday,
   start: Date?,
+  finish: Date? = none,
   weeks: Weeks? = 2,
   ordinal: Ordinal = :first,
   weekday: Weekday = :monday,
@@ -35,16 +37,20 @@ pub data EntryDraft {
 }
 
 pub fn EntryDraft.of(original: Entry, usual_start: Date) -> EntryDraft {
+  first_day = original.first_day.map(day => date_of(day))
+  last_day = original.last_day.map(day => date_of(day))
   base = EntryDraft {
     title: original.title,
-    start: original.first_day.map(day => date_of(day)) else usual_start,
+    start: first_day else usual_start,
+    finish: last_day,
     is_on_months: original.is_on_months,
-    first_day: original.first_day.map(day => date_of(day)),
-    last_day: original.last_day.map(day => date_of(day)),
+    first_day,
+    last_day,
   }
 
   match original.repeat {
     :once(day) => EntryDraft { ..base, pattern: :once, start: date_of(day) }
+    :several_days => EntryDraft { ..base, pattern: :several_days, first_day: none, last_day: none }
     :weekly(weekday) => EntryDraft { ..base, pattern: :weekly, weekday, weekdays: [weekday] }
     :weekly_on(weekdays) => EntryDraft { ..base, pattern: :weekly, weekday: weekdays[0], weekdays }
     :every_few_weeks(weeks, from) => EntryDraft {
@@ -92,8 +98,7 @@ pub table Mistake | advice: Str {
 // The entry gets its id when it's put in a plan.
 pub fn EntryDraft.entry(self) -> Entry {
   repeat = @repeat()
-  first_day = if @pattern.takes_first_day() { day_if_given(@first_day) } else { none }
-  last_day = if @pattern.takes_last_day() { day_if_given(@last_day) } else { none }
+  (first_day, last_day) = @dates()
   first = if repeat is :every_few_weeks(_, from) { some(from) } else { first_day }
   if are_backward(first, last_day) { fail Mistake.backward_dates }
 
@@ -109,6 +114,7 @@ pub fn EntryDraft.mistake(self) -> Mistake? {
 fn EntryDraft.repeat(self) -> Repeat {
   match @pattern {
     :once => :once(planner_day(@start))
+    :several_days => :several_days
     :weekly => match @weekdays {
       [] => fail Mistake.no_weekday
       [only] => :weekly(only)
@@ -125,6 +131,13 @@ fn EntryDraft.repeat(self) -> Repeat {
     }
     :yearly_weekday => :yearly_weekday(@month, @ordinal, @weekday)
   }
+}
+
+fn EntryDraft.dates(self) -> (PlannerDay?, PlannerDay?) {
+  if @pattern == :several_days { return (planner_day(@start), planner_day(@finish)) }
+  first = if @pattern.takes_first_day() { day_if_given(@first_day) } else { none }
+  last = if @pattern.takes_last_day() { day_if_given(@last_day) } else { none }
+  (first, last)
 }
 
 fn planner_day(field: Date?) -> PlannerDay {

@@ -52,6 +52,9 @@ fn reads_entry(fields: Str) -> Bool {
 }
 
 test reads_entry {
+  `"repeat":"several_days","first_day":9,"last_day":9`      => true
+  `"repeat":"several_days","first_day":9,"last_day":8`      => false
+  `"repeat":"several_days","first_day":9`                   => false
   `"repeat":{"weekly_on":["monday","friday"]}`              => true
   `"repeat":{"weekly_on":[]}`                               => false
   `"repeat":{"weekly":"monday"},"first_day":9,"last_day":9` => true

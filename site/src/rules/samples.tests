@@ -2,6 +2,7 @@
 import time { Date }
 import ./calendar { DateRange, Day }
 import ./entry { Entry, Repeat }
+import ./plan { Plan }
 
 pub fn date(text: Str) -> Date { Date.parse(text) else panic("that isn't a date") }
 pub fn day(text: Str) -> Day { date(text).day_number() }
@@ -10,4 +11,15 @@ pub fn named(title: Str, repeat: Repeat) -> Entry { Entry { id: 0, title, repeat
 
 pub fn trimmed(entry: Entry, from: Str, to: Str) -> Entry {
   Entry { ..entry, first_day: day(from), last_day: day(to) }
+}
+
+pub fn several_days(title: Str, from: Str, to: Str) -> Entry {
+  Entry { id: 0, title, repeat: :several_days, first_day: day(from), last_day: day(to) }
+}
+
+// A new planner for 2027, with these entries in place of its own.
+pub fn planner_with(entries: [Entry]) -> Plan {
+  var plan = Plan { ..Plan.starter(date("2027-01-01")), entries: [] }
+  for entry in entries { plan.put_entry(none, entry) }
+  plan
 }

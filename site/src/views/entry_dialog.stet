@@ -67,6 +67,10 @@ pub view EntryDialog(original: Entry?, on.close) {
 
 view PatternFields(edit draft: EntryDraft) {
   <div class="fields">
+    if @draft.pattern == :several_days {
+      <label>"First date" <input type="date" value={edit @draft.start}/></label>
+      <label>"Last date" <input type="date" value={edit @draft.finish}/></label>
+    }
     if @draft.pattern == :weekly { <WeekdayChoices draft={edit @draft}/> }
     if @draft.pattern == :every_few_weeks {
       <label>"Weeks apart" <input inputmode="numeric" value={edit @draft.weeks}/></label>

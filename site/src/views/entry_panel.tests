@@ -181,3 +181,22 @@ test "every week takes several weekdays, and needs one" {
   tab.click("Edit Gym")
   expect tab.is_checked("Wednesday") and not tab.is_checked("Sunday")
 }
+
+test "several days may be just one, but can't end before they start" {
+  tab = open_entries()
+  start_entry(tab, "Camp", "Several days")
+  tab.type("First date", "2027-03-05")
+  expect tab.is_disabled("Save entry") and tab.has_text(css(".preview"), "Choose a date")
+  tab.type("Last date", "2027-03-04")
+  expect tab.is_disabled("Save entry")
+  expect tab.texts(css(".preview")) == ["The last date can't come before the first."]
+  tab.type("Last date", "2027-03-05")
+  tab.click("Save entry")
+  expect tab.texts(css(".entry small"))[8..]
+    == ["Every day, from 5 Mar 2027 to 5 Mar 2027", "1 time"]
+  tab.click("Edit Camp")
+  tab.type("Last date", "2027-03-06")
+  tab.click("Save entry")
+  expect tab.texts(css(".text-date, .text-entry")).join(" ")
+    == "1 2 3 4 5 Camp 6 Camp 7 Water the plants"
+}
