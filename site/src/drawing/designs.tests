@@ -84,8 +84,23 @@ fn entries_from(first: Int) -> List<Entry> {
       repeat: :weekly_on([:tuesday, :saturday]),
       first_day: first + 8,
       last_day: first + 29,
+      breaks: :skips,
     },
-    Entry { id: 8, title: "H", repeat: :several_days, first_day: first + 9, last_day: first + 14 },
+    Entry {
+      id: 8,
+      title: "H",
+      repeat: :several_days,
+      first_day: first + 9,
+      last_day: first + 14,
+      breaks: :skips,
+    },
+    Entry {
+      id: 9,
+      title: "K",
+      repeat: :every_few_weeks(2, first + 11),
+      is_on_months: false,
+      breaks: :is_break,
+    },
   ]
 }
 

@@ -1,7 +1,7 @@
 import ../rules/calendar { DateRange, Weekday, date_of }
 import ../rules/outline { Straddle }
 import ../rules/plan { Plan }
-import ../rules/samples { date, day, named, range }
+import ../rules/samples { autumn_break, date, day, named, piano, planner_with, range, thanksgiving }
 import ../rules/templates { templates }
 import ./designs { compact_november }
 
@@ -207,4 +207,44 @@ test "a word that's wider than its day is printed whole" {
   expect november_lines(17, ["W".repeat(16)]) == ["WWWWW-", " WWWWW-", " WWWWW-", " W"]
   expect november_lines(18, ["Ж".repeat(16)]) == ["ЖЖЖЖЖ-", " ЖЖЖЖЖ-", " ЖЖЖЖЖ-", " Ж"]
   expect november_lines(23, ["@".repeat(16)]) == ["@@@@@", " @@@@@", " @@@@@", " @"]
+}
+
+// The date that each line with this text is written after, on the pages of one kind.
+fn dates_with(plan: Plan, text: Str, is_wanted: fn(Subject) -> Bool) -> List<Int> {
+  var dates = List<Int>(), latest = 0
+  for i, page in plan.book().pages {
+    if not is_wanted(page.subject) { continue }
+    for label in drawn(plan, i + 1).labels {
+      if label.style == :date { latest = label.text.to_int() else panic("that isn't a date") }
+      if label.text == text { dates.push(latest) }
+    }
+  }
+
+  dates.sorted()
+}
+
+test "a break is on each of its days in the calendars and the weeks, and once in a month's list" {
+  plan = Plan {
+    ..planner_with([autumn_break]),
+    range: range("2027-10-01", "2027-11-30"),
+    monthly: templates(:monthly)[1].layout,
+  }
+
+  twelve: List<Int> = [1, 2, 3, 4, 5, 25, 26, 27, 28, 29, 30, 31]
+  expect dates_with(plan, "Autumn break", it => it is :week(_)) == twelve
+
+  // The name takes two lines in a calendar.
+  expect dates_with(plan, each("Autumn", "break"), it => it is :month(_)) == twelve
+  expect drawn(plan, 5).texts(:entry) == ["Mon 25 – Sun 31 · Autumn break"]
+  expect drawn(plan, 17).texts(:entry) == ["Mon 1 – Fri 5 · Autumn break"]
+}
+
+test "a day that's lost to a break has no circle" {
+  plan = Plan { ..planner_with([piano, thanksgiving]), range: range("2027-11-01", "2027-11-30") }
+  overview = drawn(plan, 2)
+  circled = overview.labels.filter(
+    label => overview.shapes.any(it => it.area == label.area.middle_square(5.0))
+  )
+
+  expect circled.map(it => it.text) == ["4", "11", "18"]
 }

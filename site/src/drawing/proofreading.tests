@@ -47,7 +47,8 @@ fn is_due(entry: Entry, day: Day) -> Bool {
 
 fn due_on(scene: Scene, day: Day, on_calendar: Bool = false) -> List<Entry> {
   if not scene.plan.range.has(day) { return [] }
-  due = scene.plan.entries.filter(it => is_due(it, day))
+  var due = scene.plan.entries.filter(it => is_due(it, day))
+  if due.any(it => it.breaks == :is_break) { due.retain(it => it.breaks != :skips) }
   due.filter(it => it.is_on_months or not on_calendar)
 }
 

@@ -21,6 +21,13 @@ pub type Repeat =
   | yearly_date(month: time.Month, date: time.Day)
   | yearly_weekday(month: time.Month, ordinal: Ordinal, weekday: Weekday)
 
+// An entry has just one part in breaks, so no break can skip them.
+pub table BreakPart | title: Str {
+  ignores           | "Goes on through breaks"
+  skips             | "Skips breaks"
+  is_break          | "Is a break"
+}
+
 // `first_day` and `last_day` trim the days that its repeat gives it, and are both included.
 pub data Entry {
   key id: Int,
@@ -29,6 +36,7 @@ pub data Entry {
   is_on_months: Bool = true,
   first_day: PlannerDay? = none,
   last_day: PlannerDay? = none,
+  breaks: BreakPart = :ignores,
 } where takes_dates(repeat, first_day, last_day)
 
 // An entry has no date that its form wouldn't show, and doesn't end before it starts.

@@ -2,7 +2,7 @@
 // another pattern loses nothing that was filled in.
 import time { Date }
 import ./calendar { Month, PlannerDay, Weekday, date_of }
-import ./entry { Entry, Ordinal, Repeat, Weeks, are_backward }
+import ./entry { BreakPart, Entry, Ordinal, Repeat, Weeks, are_backward }
 
 pub table Pattern | title: Str {
   once            | "Just once"
@@ -34,6 +34,7 @@ pub data EntryDraft {
   is_on_months: Bool = true,
   first_day: Date? = none,
   last_day: Date? = none,
+  breaks: BreakPart = :ignores,
 }
 
 pub fn EntryDraft.of(original: Entry, usual_start: Date) -> EntryDraft {
@@ -46,6 +47,7 @@ pub fn EntryDraft.of(original: Entry, usual_start: Date) -> EntryDraft {
     is_on_months: original.is_on_months,
     first_day,
     last_day,
+    breaks: original.breaks,
   }
 
   match original.repeat {
@@ -84,7 +86,9 @@ pub fn EntryDraft.tick(edit self, weekday: Weekday, is_ticked: Bool) {
 }
 
 // Whether it uses a field that a plain birthday has no need of.
-pub fn EntryDraft.has_extras(self) -> Bool { @first_day is not none or @last_day is not none }
+pub fn EntryDraft.has_extras(self) -> Bool {
+  @first_day is not none or @last_day is not none or @breaks != :ignores
+}
 
 // Why a form can't be saved yet.
 pub table Mistake | advice: Str {
@@ -102,7 +106,15 @@ pub fn EntryDraft.entry(self) -> Entry {
   first = if repeat is :every_few_weeks(_, from) { some(from) } else { first_day }
   if are_backward(first, last_day) { fail Mistake.backward_dates }
 
-  Entry { id: 0, title: @title.trim(), repeat, is_on_months: @is_on_months, first_day, last_day }
+  Entry {
+    id: 0,
+    title: @title.trim(),
+    repeat,
+    is_on_months: @is_on_months,
+    first_day,
+    last_day,
+    breaks: @breaks,
+  }
 }
 
 pub fn EntryDraft.mistake(self) -> Mistake? {

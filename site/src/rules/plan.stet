@@ -126,13 +126,21 @@ pub fn Plan.book(self) -> Book {
 
 // Whether an entry belongs on a day of this book.
 pub spec fn Plan.calls_for(self, entry: Entry, day: Day) -> Bool {
-  @range.first <= day <= @range.last and entry.is_due(day)
+  @range.first <= day <= @range.last
+    and entry.is_due(day)
+    and if entry.breaks == :skips {
+      every other in @entries { other.breaks != :is_break or not other.is_due(day) }
+    }
 }
 
 pub fn Plan.has_on(self, entry: Entry, day: Day) -> Bool {
   claim result == @calls_for(entry, day)
 
-  @range.has(day) and entry.falls_on(day)
+  @range.has(day) and entry.falls_on(day) and not (entry.breaks == :skips and @has_break_on(day))
+}
+
+fn Plan.has_break_on(self, day: Day) -> Bool {
+  @entries.any(it => it.breaks == :is_break and it.falls_on(day))
 }
 
 pub fn Plan.days_of(self, entry: Entry) -> List<Int> {
@@ -154,6 +162,13 @@ pub fn Plan.month_entries_on(self, day: Day) -> List<Entry> {
   }
 
   @entries_on(day).filter(it => it.is_on_months)
+}
+
+// The days that an entry would have once it's saved. It may be the break that it now skips.
+pub fn Plan.days_if_put(self, original: Entry?, saved: Entry) -> List<Int> {
+  var trial = self
+  trial.put_entry(original, saved)
+  trial.days_of(saved)
 }
 
 // Replaces `original`. If there's none, or another tab has changed it since, this adds an entry.

@@ -1,4 +1,4 @@
-import ./samples { date, day, range }
+import ./samples { autumn_break, date, day, named, piano, planner_with, range, thanksgiving }
 
 const starter = Plan.starter(Date { year: 2027, month: 9, day: 30 })
 
@@ -52,17 +52,53 @@ fn reads_entry(fields: Str) -> Bool {
 }
 
 test reads_entry {
-  `"repeat":"several_days","first_day":9,"last_day":9`      => true
-  `"repeat":"several_days","first_day":9,"last_day":8`      => false
-  `"repeat":"several_days","first_day":9`                   => false
-  `"repeat":{"weekly_on":["monday","friday"]}`              => true
-  `"repeat":{"weekly_on":[]}`                               => false
-  `"repeat":{"weekly":"monday"},"first_day":9,"last_day":9` => true
-  `"repeat":{"weekly":"monday"},"first_day":9,"last_day":8` => false
-  `"repeat":{"weekly":"monday"},"last_day":376200`          => false
-  `"repeat":{"every_few_weeks":[2,9]},"last_day":9`         => true
-  `"repeat":{"every_few_weeks":[2,9]},"last_day":8`         => false
-  `"repeat":{"every_few_weeks":[2,9]},"first_day":10`       => false
-  `"repeat":{"once":9}`                                     => true
-  `"repeat":{"once":9},"last_day":9`                        => false
+  `"repeat":{"once":9},"breaks":"is_break"`                  => true
+  `"repeat":{"once":9},"breaks":["is_break","skips"]`        => false
+  `"repeat":{"once":9},"breaks":"is_break","breaks":"skips"` => false
+  `"repeat":"several_days","first_day":9,"last_day":9`       => true
+  `"repeat":"several_days","first_day":9,"last_day":8`       => false
+  `"repeat":"several_days","first_day":9`                    => false
+  `"repeat":{"weekly_on":["monday","friday"]}`               => true
+  `"repeat":{"weekly_on":[]}`                                => false
+  `"repeat":{"weekly":"monday"},"first_day":9,"last_day":9`  => true
+  `"repeat":{"weekly":"monday"},"first_day":9,"last_day":8`  => false
+  `"repeat":{"weekly":"monday"},"last_day":376200`           => false
+  `"repeat":{"every_few_weeks":[2,9]},"last_day":9`          => true
+  `"repeat":{"every_few_weeks":[2,9]},"last_day":8`          => false
+  `"repeat":{"every_few_weeks":[2,9]},"first_day":10`        => false
+  `"repeat":{"once":9}`                                      => true
+  `"repeat":{"once":9},"last_day":9`                         => false
+}
+
+// The dates of the first of these entries.
+fn dates_among(entries: [Entry]) -> List<Text> {
+  plan = planner_with(entries)
+  plan.days_of(plan.entries[0]).map(it => "{Date.from_day_number(it)}")
+}
+
+test "an entry that skips breaks loses just their days, even if they're off the calendars" {
+  expect dates_among([piano]).size == 15 and dates_among([piano, autumn_break]).size == 13
+  left = dates_among([piano, autumn_break, thanksgiving])
+  expect dates_among([piano]).filter(it => not left.has(it))
+    == ["2027-10-28", "2027-11-04", "2027-11-25"]
+  expect left.size == 12
+  expect dates_among([Entry { ..piano, breaks: :ignores }, autumn_break, thanksgiving]).size == 15
+}
+
+test "every few weeks keeps its rhythm through a break" {
+  choir = Entry {
+    ..named("Choir", :every_few_weeks(2, day("2027-10-07"))),
+    last_day: day("2027-12-02"),
+    breaks: :skips,
+  }
+
+  expect dates_among([choir, autumn_break]).join(" ")
+    == "2027-10-07 2027-10-21 2027-11-18 2027-12-02"
+}
+
+test "only a break takes days away, within its own dates, and never from another break" {
+  expect dates_among([piano, Entry { ..autumn_break, breaks: :ignores }]).size == 15
+  expect dates_among([piano, Entry { ..autumn_break, breaks: :skips }]).size == 15
+  expect dates_among([piano, Entry { ..thanksgiving, last_day: day("2027-11-24") }]).size == 15
+  expect dates_among([autumn_break, autumn_break]).size == 12
 }

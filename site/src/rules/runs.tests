@@ -35,3 +35,17 @@ test "several days can be more than a book holds" {
   plan = planner_with([several_days("Life", "1900-01-01", "2999-12-31")])
   expect list_of(plan, 2) == ["Mon 1 – Sun 28 · Life"]
 }
+
+test "a break splits the run of an entry that skips it" {
+  plan = planner_with([
+    Entry { ..several_days("Course", "2027-03-01", "2027-03-12"), breaks: :skips },
+    Entry {
+      ..named("Closed", :weekly_on([:tuesday, :sunday])),
+      is_on_months: false,
+      breaks: :is_break,
+    },
+  ])
+
+  expect list_of(plan, 3).join(", ")
+    == "Mon 1 · Course, Wed 3 – Sat 6 · Course, Mon 8 · Course, Wed 10 – Fri 12 · Course"
+}

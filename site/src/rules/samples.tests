@@ -23,3 +23,20 @@ pub fn planner_with(entries: [Entry]) -> Plan {
   for entry in entries { plan.put_entry(none, entry) }
   plan
 }
+
+// An autumn term's lessons, and its two breaks.
+pub const piano = Entry {
+  ..trimmed(named("Piano", :weekly(:thursday)), "2027-09-09", "2027-12-16"),
+  breaks: :skips,
+}
+
+pub const autumn_break = Entry {
+  ..several_days("Autumn break", "2027-10-25", "2027-11-05"),
+  breaks: :is_break,
+}
+
+pub const thanksgiving = Entry {
+  ..named("Thanksgiving", :yearly_weekday(11, :fourth, :thursday)),
+  is_on_months: false,
+  breaks: :is_break,
+}

@@ -1,7 +1,7 @@
 // The form for a new entry or an old one, which shows the dates that it will fall on.
 import widgets/dialog { AlertDialog }
 import ../rules/calendar { Weekday, date_of, date_text, month_name, weekday_of }
-import ../rules/entry { Entry, Ordinal }
+import ../rules/entry { BreakPart, Entry, Ordinal }
 import ../rules/entry_draft { EntryDraft, Pattern }
 import ../state/planner
 import ../state/reading
@@ -54,7 +54,7 @@ pub view EntryDialog(original: Entry?, on.close) {
       <label>
         <input type="checkbox" checked={edit @draft.is_on_months}/>"Show it on the calendars too"
       </label>
-      <Preview draft={@draft}/>
+      <Preview original={original} draft={@draft}/>
       <footer>
         <button type="button" on.click={on.close()}>"Cancel"</button>
         <button class="primary" disabled={@draft.title.is_blank() or @draft.mistake() is not none}>
@@ -135,15 +135,21 @@ view ExtraFields(edit draft: EntryDraft) {
       <label>"Last date" <input type="date" value={edit @draft.last_day}/></label>
     </div>
   }
+  <label>
+    "Breaks"
+    <select value={edit @draft.breaks}>
+      for part in BreakPart.all { <option value={part.name}>{part.title}</option> }
+    </select>
+  </label>
 }
 
-view Preview(draft: EntryDraft) {
+view Preview(original: Entry?, draft: EntryDraft) {
   <div class="preview" role="status">
     if draft.mistake() is some(mistake) {
       <strong>{mistake.advice}</strong>
     } else {
       chosen = draft.entry() catch _ { panic("the form has no mistake") }
-      days = planner.current.days_of(chosen)
+      days = planner.current.days_if_put(original, chosen)
       first =
         days[..min(days.size, dates_shown)].map(day => "{weekday_of(day).short()} {date_text(day)}")
       if days.is_empty() {

@@ -60,6 +60,7 @@ view EntryRow(item: Entry, on.open) {
     >
       <strong>{item.title}</strong>
       <small>{item.description()}</small>
+      if item.breaks != :ignores { <small>{item.breaks.title}</small> }
       <small class="times">
         if @times == 0 { "Not in this book" } else { {@times.with_noun("time", "times")} }
       </small>

@@ -200,3 +200,62 @@ test "several days may be just one, but can't end before they start" {
   expect tab.texts(css(".text-date, .text-entry")).join(" ")
     == "1 2 3 4 5 Camp 6 Camp 7 Water the plants"
 }
+
+fn open_without_entries() -> BrowserTab {
+  tab = open_entries()
+  for name in names(tab) { tab.click("Delete {name}") }
+  tab
+}
+
+fn save_term(tab: BrowserTab, first: Str, last: Str, part: Str) {
+  tab.click("Add times, dates or breaks")
+  tab.type("First date", first)
+  tab.type("Last date", last)
+  tab.type("Breaks", part)
+  tab.click("Save entry")
+}
+
+test "lessons lose the days of each break that's added, and get them back when it's deleted" {
+  set_time_limit(2m)
+  tab = open_without_entries()
+  start_entry(tab, "Piano", "Every week")
+  tab.click("Thursday")
+  save_term(tab, "2027-09-09", "2027-12-16", "Skips breaks")
+  expect tab.texts(css(".times")) == ["15 times"]
+  start_entry(tab, "Autumn break", "Several days")
+  save_term(tab, "2027-10-25", "2027-11-05", "Is a break")
+  expect tab.texts(css(".entry small")) == [
+    "Every Thursday, from 9 Sep 2027 to 16 Dec 2027",
+    "Skips breaks",
+    "13 times",
+    "Every day, from 25 Oct 2027 to 5 Nov 2027",
+    "Is a break",
+    "12 times",
+  ]
+
+  start_entry(tab, "Thanksgiving", "Yearly, on a weekday")
+  tab.type("Which", "The fourth")
+  tab.type("Weekday", "Thursday")
+  tab.type("Month", "November")
+  tab.click("Show it on the calendars too")
+  save_term(tab, "", "", "Is a break")
+  expect tab.texts(css(".times")) == ["12 times", "12 times", "1 time"]
+  expect tab.texts(css(".text-entry")) == ["Thanksgiving"]
+  tab.click("Delete Autumn break")
+  expect tab.texts(css(".times")) == ["14 times", "1 time"]
+  tab.click("Undo")
+  expect tab.texts(css(".times")) == ["12 times", "12 times", "1 time"]
+
+  // The preview and the week that's turned to both start after the break.
+  tab.click("Edit Piano")
+  tab.type("First date", "2027-10-28")
+  expect tab.texts(css(".preview > *"))
+    == ["5 times in this book", "Thu 11 Nov 2027, Thu 18 Nov 2027, Thu 2 Dec 2027…"]
+  tab.click("Save entry")
+  expect tab.texts(css(".text-date, .text-entry")).join(" ") == "8 9 10 11 Piano 12 13 14"
+
+  // A break that's edited to skip breaks doesn't skip its former self.
+  tab.click("Edit Autumn break")
+  tab.type("Breaks", "Skips breaks")
+  expect tab.texts(css(".preview strong")) == ["12 times in this book"]
+}
