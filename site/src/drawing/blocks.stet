@@ -100,7 +100,7 @@ fn draw_day(edit sketch: Sketch, scene: Scene, area: Area, block: Block, place: 
   sketch.underline(header, :rule)
   draw_reference(edit sketch, header.right_strip(8.0), scene.book.page_of(:day(day)))
 
-  titles = scene.plan.entries_on(day).map(entry => entry.title)
+  titles = scene.plan.entries_on(day).map(entry => entry.title_with_times())
   if band > 0.0 {
     draw_entries(edit sketch, body.top_strip(band).trim(left: 0.8), titles, 3.5)
   } else {
@@ -110,7 +110,7 @@ fn draw_day(edit sketch: Sketch, scene: Scene, area: Area, block: Block, place: 
 
 fn draw_agenda(edit sketch: Sketch, scene: Scene, area: Area) {
   titles = if scene.subject() is :day(day) {
-    scene.plan.entries_on(day).map(entry => entry.title)
+    scene.plan.entries_on(day).map(entry => entry.title_with_times())
   } else {
     runs_in(scene.plan, scene.months()[0]).map(run => run.text())
   }

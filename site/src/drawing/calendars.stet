@@ -103,7 +103,8 @@ fn draw_cell(edit sketch: Sketch, scene: Scene, cell: Area, month: Month, day: D
     below = below.trim(bottom: 3.5)
   }
 
-  draw_entries(edit sketch, below, scene.plan.month_entries_on(day).map(entry => entry.title), 3.0)
+  titles = scene.plan.month_entries_on(day).map(entry => entry.title_with_start())
+  draw_entries(edit sketch, below, titles, 3.0)
 }
 
 // Entries are circled, and so is a daily page's own day. If there's room, weeks have their pages.

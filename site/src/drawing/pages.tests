@@ -1,7 +1,9 @@
 import ../rules/calendar { DateRange, Weekday, date_of }
 import ../rules/outline { Straddle }
 import ../rules/plan { Plan }
-import ../rules/samples { autumn_break, date, day, named, piano, planner_with, range, thanksgiving }
+import ../rules/samples {
+  autumn_break, busy_day, date, day, named, piano, planner_with, range, swimming, thanksgiving,
+}
 import ../rules/templates { templates }
 import ./designs { compact_november }
 
@@ -247,4 +249,20 @@ test "a day that's lost to a break has no circle" {
   )
 
   expect circled.map(it => it.text) == ["4", "11", "18"]
+}
+
+test "a week's list has an entry's start and end, and a calendar just its start" {
+  plan = planner_with([swimming])
+  expect drawn(plan, 94).texts(:date)[1] == "7"
+  expect drawn(plan, 94).texts(:entry) == ["16:30–17:15 Swimming"]
+  expect drawn(plan, 90).texts(:title) == ["September"]
+  expect drawn(plan, 90).texts(:entry) == List.filled(4, Text("16:30 Swimming"))
+}
+
+test "a day lists its untimed entries, and then the timed ones by start" {
+  plan = planner_with(busy_day)
+  in_order: List<Text> = ["Bins", "Rent", "09:00 Vet", "09:00 Bank", "17:00 Piano"]
+  expect drawn(plan, 95).texts(:entry) == in_order and drawn(plan, 90).texts(:entry) == in_order
+  journal = Plan { ..plan, has_days: true, daily: templates(:daily)[1].layout }
+  expect drawn(journal, 383).texts(:entry) == ["Bins", "Rent", "09:00 Vet", "+2 more"]
 }

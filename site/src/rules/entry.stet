@@ -3,6 +3,7 @@ import time
 import ./calendar {
   Day, Month, PlannerDay, Weekday, date_of, date_text, month_name, month_of, weekday_of,
 }
+import ./times { Times, clock_text }
 
 pub type Ordinal = first | second | third | fourth | last
 pub type Weeks = Int where 1 <= it <= 52, "Choose from 1 to 52 weeks."
@@ -37,6 +38,7 @@ pub data Entry {
   first_day: PlannerDay? = none,
   last_day: PlannerDay? = none,
   breaks: BreakPart = :ignores,
+  times: Times? = none,
 } where takes_dates(repeat, first_day, last_day)
 
 // An entry has no date that its form wouldn't show, and doesn't end before it starts.
@@ -134,6 +136,21 @@ pub fn Entry.falls_on(self, day: Day) -> Bool {
   claim result == @is_due(day)
 
   (@first_day else day) <= day <= (@last_day else day) and @repeat.falls_on(day)
+}
+
+// A day lists its entries by this, so the untimed ones come first.
+pub fn Entry.rank(self) -> Int {
+  if @times is some(times) { times.start } else { -1 }
+}
+
+// As a weekly or a daily list prints it.
+pub fn Entry.title_with_times(self) -> Text {
+  if @times is some(times) { "{times.text()} {@title}" } else { @title }
+}
+
+// As a ruler or a monthly page prints it.
+pub fn Entry.title_with_start(self) -> Text {
+  if @times is some(times) { "{clock_text(times.start)} {@title}" } else { @title }
 }
 
 // Such as "Every Thursday, from 9 Sep 2027 to 16 Dec 2027".

@@ -1,8 +1,9 @@
 // An entry as its form holds it. The form has a field for each part of any repeat, so that trying
 // another pattern loses nothing that was filled in.
-import time { Date }
+import time { Date, TimeOfDay }
 import ./calendar { Month, PlannerDay, Weekday, date_of }
 import ./entry { BreakPart, Entry, Ordinal, Repeat, Weeks, are_backward }
+import ./times { Minute, Times }
 
 pub table Pattern | title: Str {
   once            | "Just once"
@@ -35,6 +36,8 @@ pub data EntryDraft {
   first_day: Date? = none,
   last_day: Date? = none,
   breaks: BreakPart = :ignores,
+  start_time: TimeOfDay? = none,
+  end_time: TimeOfDay? = none,
 }
 
 pub fn EntryDraft.of(original: Entry, usual_start: Date) -> EntryDraft {
@@ -48,6 +51,8 @@ pub fn EntryDraft.of(original: Entry, usual_start: Date) -> EntryDraft {
     first_day,
     last_day,
     breaks: original.breaks,
+    start_time: original.times.map(it => time_at(it.start)),
+    end_time: original.times?.end.map(minute => time_at(minute)),
   }
 
   match original.repeat {
@@ -87,7 +92,7 @@ pub fn EntryDraft.tick(edit self, weekday: Weekday, is_ticked: Bool) {
 
 // Whether it uses a field that a plain birthday has no need of.
 pub fn EntryDraft.has_extras(self) -> Bool {
-  @first_day is not none or @last_day is not none or @breaks != :ignores
+  @start_time is not none or @first_day is not none or @last_day is not none or @breaks != :ignores
 }
 
 // Why a form can't be saved yet.
@@ -97,6 +102,8 @@ pub table Mistake | advice: Str {
   no_such_day     | "Choose a day that the month has."
   no_weekday      | "Choose at least one weekday."
   backward_dates  | "The last date can't come before the first."
+  end_alone       | "An end time needs a start time."
+  early_end       | "The end has to come after the start, on the same day."
 }
 
 // The entry gets its id when it's put in a plan.
@@ -114,6 +121,7 @@ pub fn EntryDraft.entry(self) -> Entry {
     first_day,
     last_day,
     breaks: @breaks,
+    times: @times(),
   }
 }
 
@@ -150,6 +158,24 @@ fn EntryDraft.dates(self) -> (PlannerDay?, PlannerDay?) {
   first = if @pattern.takes_first_day() { day_if_given(@first_day) } else { none }
   last = if @pattern.takes_last_day() { day_if_given(@last_day) } else { none }
   (first, last)
+}
+
+fn EntryDraft.times(self) -> Times? {
+  match (@start_time, @end_time) {
+    (none, none) => none
+    (none, some(_)) => fail Mistake.end_alone
+    (some(start), none) => Times { start: minute_of(start) }
+    (some(start), some(end)) => {
+      if minute_of(end) <= minute_of(start) { fail Mistake.early_end }
+      Times { start: minute_of(start), end: minute_of(end) }
+    }
+  }
+}
+
+fn minute_of(clock: TimeOfDay) -> Minute { 60 * clock.hour + clock.minute }
+
+fn time_at(minute: Minute) -> TimeOfDay {
+  TimeOfDay { hour: minute / 60, minute: minute % 60, second: 0, ms: 0 }
 }
 
 fn planner_day(field: Date?) -> PlannerDay {

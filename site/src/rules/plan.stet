@@ -150,9 +150,21 @@ pub fn Plan.days_of(self, entry: Entry) -> List<Int> {
 }
 
 pub fn Plan.entries_on(self, day: Day) -> List<Entry> {
-  claim result == @entries.filter(it => @calls_for(it, day))
+  spec due = @entries.filter(it => @calls_for(it, day))
+  claim is_permutation(result, due)
 
-  @entries.filter(it => @has_on(it, day))
+  // The untimed come first, then the timed by start, and ties stay in the person's order.
+  claim every i in 1..result.size {
+    if result[i - 1].times is some(earlier) {
+      result[i].times is some(later) and earlier.start <= later.start
+    }
+  }
+
+  claim every rank: Int {
+    result.filter(it => it.rank() == rank) == due.filter(it => it.rank() == rank)
+  }
+
+  @entries.filter(it => @has_on(it, day)).sorted_by(it => it.rank())
 }
 
 // The entries that a calendar shows, which leave out the small routines.

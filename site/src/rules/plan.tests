@@ -1,4 +1,4 @@
-import ./samples { autumn_break, date, day, named, piano, planner_with, range, thanksgiving }
+import ./samples { autumn_break, date, day, named, once, piano, planner_with, range, thanksgiving }
 
 const starter = Plan.starter(Date { year: 2027, month: 9, day: 30 })
 
@@ -52,6 +52,11 @@ fn reads_entry(fields: Str) -> Bool {
 }
 
 test reads_entry {
+  `"repeat":{"once":9},"times":{"start":0,"end":1439}`       => true
+  `"repeat":{"once":9},"times":{"start":600}`                => true
+  `"repeat":{"once":9},"times":{"end":600}`                  => false
+  `"repeat":{"once":9},"times":{"start":600,"end":600}`      => false
+  `"repeat":{"once":9},"times":{"start":600,"end":1440}`     => false
   `"repeat":{"once":9},"breaks":"is_break"`                  => true
   `"repeat":{"once":9},"breaks":["is_break","skips"]`        => false
   `"repeat":{"once":9},"breaks":"is_break","breaks":"skips"` => false
@@ -101,4 +106,14 @@ test "only a break takes days away, within its own dates, and never from another
   expect dates_among([piano, Entry { ..autumn_break, breaks: :skips }]).size == 15
   expect dates_among([piano, Entry { ..thanksgiving, last_day: day("2027-11-24") }]).size == 15
   expect dates_among([autumn_break, autumn_break]).size == 12
+}
+
+test "midnight comes after the untimed, and an end doesn't break a tie" {
+  plan = planner_with([
+    once("Long", "2027-03-03", at: "00:00-09:00"),
+    once("Short", "2027-03-03", at: "00:00-00:01"),
+    once("Untimed", "2027-03-03"),
+  ])
+
+  expect plan.entries_on(day("2027-03-03")).map(it => it.title) == ["Untimed", "Long", "Short"]
 }

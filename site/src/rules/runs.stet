@@ -29,7 +29,7 @@ fn joins(plan: Plan, month: Month, entry: Entry, day: Int) -> Bool {
 // Such as "Mon 25 – Fri 29 · Camp".
 pub fn Run.text(self) -> Text {
   until = if @last == @first { "" } else { " – {short_date(@last)}" }
-  "{short_date(@first)}{until} · {@entry.title}"
+  "{short_date(@first)}{until} · {@entry.title_with_start()}"
 }
 
 fn short_date(day: Day) -> Text { "{weekday_of(day).short()} {date_of(day).day}" }

@@ -1,4 +1,4 @@
-import ./samples { day, named, planner_with, range, several_days, trimmed }
+import ./samples { day, named, once, planner_with, range, several_days, timed, trimmed }
 
 fn list_of(plan: Plan, number: Int) -> List<Text> {
   runs_in(plan, Month { year: 2027, number }).map(run => run.text())
@@ -48,4 +48,13 @@ test "a break splits the run of an entry that skips it" {
 
   expect list_of(plan, 3).join(", ")
     == "Mon 1 · Course, Wed 3 – Sat 6 · Course, Mon 8 · Course, Wed 10 – Fri 12 · Course"
+}
+
+test "a month's list has only an entry's start, and each day's are in order of time" {
+  plan = planner_with([
+    timed(several_days("Camp", "2027-03-03", "2027-03-05"), "09:00-15:00"),
+    once("Dentist", "2027-03-03", at: "08:00-08:30"),
+  ])
+
+  expect list_of(plan, 3) == ["Wed 3 · 08:00 Dentist", "Wed 3 – Fri 5 · 09:00 Camp"]
 }

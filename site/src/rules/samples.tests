@@ -1,8 +1,9 @@
 // Short ways for tests to write their dates and entries.
-import time { Date }
+import time { Date, TimeOfDay }
 import ./calendar { DateRange, Day }
 import ./entry { Entry, Repeat }
 import ./plan { Plan }
+import ./times { Minute, Times }
 
 pub fn date(text: Str) -> Date { Date.parse(text) else panic("that isn't a date") }
 pub fn day(text: Str) -> Day { date(text).day_number() }
@@ -11,6 +12,22 @@ pub fn named(title: Str, repeat: Repeat) -> Entry { Entry { id: 0, title, repeat
 
 pub fn trimmed(entry: Entry, from: Str, to: Str) -> Entry {
   Entry { ..entry, first_day: day(from), last_day: day(to) }
+}
+
+fn minute(text: Str) -> Minute {
+  clock = TimeOfDay.parse(text) else panic("that isn't a time")
+  60 * clock.hour + clock.minute
+}
+
+// `times` is like "16:30" or "16:30-17:15".
+pub fn timed(entry: Entry, times: Str) -> Entry {
+  (start, end) = times.cut('-')
+  Entry { ..entry, times: Times { start: minute(start), end: end.map(it => minute(it)) } }
+}
+
+pub fn once(title: Str, on: Str, at: Str? = none) -> Entry {
+  entry = named(title, :once(day(on)))
+  if at is some(times) { timed(entry, times) } else { entry }
 }
 
 pub fn several_days(title: Str, from: Str, to: Str) -> Entry {
@@ -40,3 +57,14 @@ pub const thanksgiving = Entry {
   is_on_months: false,
   breaks: :is_break,
 }
+
+pub const swimming = timed(named("Swimming", :weekly(:tuesday)), "16:30-17:15")
+
+// A day whose entries aren't in order of time, and two of which tie.
+pub const busy_day: List<Entry> = [
+  once("Piano", "2027-09-09", at: "17:00"),
+  once("Bins", "2027-09-09"),
+  once("Vet", "2027-09-09", at: "09:00"),
+  once("Bank", "2027-09-09", at: "09:00"),
+  once("Rent", "2027-09-09"),
+]

@@ -1,4 +1,5 @@
 import test_tabs { BrowserTab, css, open_tab }
+import ../rules/samples { autumn_break, busy_day, once, piano, planner_with, thanksgiving }
 
 with test_tabs
 
@@ -26,4 +27,31 @@ test "a file whose weeks would lose a day is refused" {
   tab.click("Download a copy")
   open_file(tab, "six.json", tab.downloads()[0].text().replace(`{"day":6}`, `"notes"`))
   expect tab.has_text(css(".toast"), "nothing has changed") and tab.is_disabled("Undo")
+}
+
+test "a file whose entry ends before it starts is refused, and nothing changes" {
+  text = json.encode(planner_with([once("Dentist", "2027-03-03", at: "08:00-08:30")]))
+  tab = open_tab("/")
+  open_file(tab, "bad.json", text.replace(`"end":510`, `"end":450`))
+  expect tab.has_text(css(".toast"), "nothing has changed") and tab.is_disabled("Undo")
+  open_file(tab, "good.json", text)
+  expect not tab.is_disabled("Undo")
+}
+
+test "times, dates and breaks come back whole after a reload, and from a downloaded copy" {
+  design = planner_with(busy_day + [piano, autumn_break, thanksgiving])
+  tab = open_tab("/")
+  open_file(tab, "school.json", json.encode(design))
+  tab.reload()
+  tab.click("Download a copy")
+  copied = tab.downloads()[0].text()
+  expect json.decode<Plan>(copied) == design
+  tab.click("Start over")
+  tab.click("Replace it")
+  open_file(tab, "copy.json", copied)
+  tab.click("Entries")
+  tab.click("Turn to Vet")
+  expect tab.texts(css(".times"))[5..] == ["12 times", "12 times", "1 time"]
+  expect tab.texts(css(".text-entry"))
+    == ["Bins", "Rent", "Piano", "09:00 Vet", "09:00 Bank", "17:00 Piano"]
 }

@@ -21,6 +21,11 @@ pub view EntryDialog(original: Entry?, on.close) {
 
   live heading = if original is none { "New entry" } else { "Edit entry" }
 
+  fn show_extras() {
+    @shows_extras = true
+    Window.focus("start-time")
+  }
+
   fn save() {
     saved = @draft.entry() catch _ { return }
 
@@ -47,7 +52,7 @@ pub view EntryDialog(original: Entry?, on.close) {
       if @shows_extras {
         <ExtraFields draft={edit @draft}/>
       } else {
-        <button type="button" class="link extras" on.click={@shows_extras = true}>
+        <button type="button" class="link extras" on.click={show_extras()}>
           "Add times, dates or breaks"
         </button>
       }
@@ -127,6 +132,10 @@ view WeekdayChoices(edit draft: EntryDraft) {
 }
 
 view ExtraFields(edit draft: EntryDraft) {
+  <div class="pair">
+    <label>"Start time" <input id="start-time" type="time" value={edit @draft.start_time}/></label>
+    <label>"End time" <input type="time" value={edit @draft.end_time}/></label>
+  </div>
   if @draft.pattern.takes_last_day() {
     <div class="pair">
       if @draft.pattern.takes_first_day() {

@@ -31,7 +31,7 @@ pub view EntryPanel() {
       </Sortable>
       <p class="muted">
         <small>
-          "Choose an entry to turn to its first week. On a crowded day, those higher in the list are printed first."
+          "Choose an entry to turn to its first week. A day prints those with no time first, in this order, and then the rest by time."
         </small>
       </p>
     }
@@ -60,6 +60,7 @@ view EntryRow(item: Entry, on.open) {
     >
       <strong>{item.title}</strong>
       <small>{item.description()}</small>
+      if item.times is some(hours) { <small>{hours.text()}</small> }
       if item.breaks != :ignores { <small>{item.breaks.title}</small> }
       <small class="times">
         if @times == 0 { "Not in this book" } else { {@times.with_noun("time", "times")} }

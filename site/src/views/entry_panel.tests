@@ -259,3 +259,31 @@ test "lessons lose the days of each break that's added, and get them back when i
   tab.type("Breaks", "Skips breaks")
   expect tab.texts(css(".preview strong")) == ["12 times in this book"]
 }
+
+test "the form refuses an end that's alone or isn't after its start, and says why" {
+  tab = open_without_entries()
+  start_entry(tab, "Shift", "Just once")
+  expect not tab.is_visible("Start time")
+  tab.click("Add times, dates or breaks")
+  expect tab.is_focused("Start time")
+  for (start, end, advice) in [
+    ("10:00", "10:00", "The end has to come after the start, on the same day."),
+    ("22:00", "01:00", "The end has to come after the start, on the same day."),
+    ("", "10:00", "An end time needs a start time."),
+  ] {
+    tab.type("Start time", start)
+    tab.type("End time", end)
+    expect tab.is_disabled("Save entry") and tab.texts(css(".preview")) == [Text(advice)]
+  }
+
+  tab.type("Start time", "00:00")
+  tab.type("End time", "23:59")
+  tab.click("Save entry")
+  expect tab.texts(css(".entry small")) == ["Once, on 1 Jan 2027", "00:00–23:59", "1 time"]
+  expect tab.texts(css(".text-entry")) == ["00:00–23:59 Shift"]
+  tab.click("Edit Shift")
+  expect tab.value("Start time") == "00:00" and tab.value("End time") == "23:59"
+  tab.type("End time", "")
+  tab.click("Save entry")
+  expect tab.texts(css(".text-entry")) == ["00:00 Shift"]
+}
