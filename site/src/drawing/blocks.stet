@@ -1,6 +1,8 @@
 // Fills a layout's block with what it holds on one page.
-import ../rules/block { Block, Options }
+import ../rules/block { Block, Hours, Options }
 import ../rules/calendar { DateRange, Month, date_of, month_of, week_number, weekday_of }
+import ../rules/entry { Entry }
+import ../rules/ruler { left_in_list }
 import ../rules/runs { runs_in }
 import ./area { Area, steps_in }
 import ./calendars { draw_calendar, draw_reference, draw_small_month, points_to_weeks }
@@ -37,7 +39,7 @@ pub fn draw_block(edit sketch: Sketch, scene: Scene, block: Block) {
     :calendar => draw_calendar(edit sketch, scene, block.frame, month)
     :day(place) => draw_day(edit sketch, scene, area, block, place)
     :small_month => draw_small_month(edit sketch, scene, area, options.month.from(month))
-    :hours => draw_hours(edit sketch, area, options.hours)
+    :hours => draw_hours(edit sketch, area, options.hours, entries: own_entries(scene))
     :habits => draw_habits(edit sketch, scene, area, options.habits)
     :agenda => draw_agenda(edit sketch, scene, area)
     :notes => draw_ruling(edit sketch, area, options)
@@ -84,14 +86,10 @@ fn draw_day(edit sketch: Sketch, scene: Scene, area: Area, block: Block, place: 
   weekday = weekday_of(week + place)
   name = if area.width < 45.0 { weekday.short().upper_ascii() } else { weekday.title.upper_ascii() }
 
-  // Hours start below a band for entries, so that they line up from one day to the next.
-  band = if block.options.ruling == :hours { min(7.0, body.height / 2.0) } else { 0.0 }
-  draw_ruling(edit sketch, body.trim(top: band), block.options)
-  if band > 0.0 { sketch.fill(body.top_strip(band), :wash) }
-
   day = block.date_in(week, scene.plan.range) else {
     sketch.write(name, :outside, header)
     sketch.underline(header, :hairline)
+    draw_day_body(edit sketch, body, block.options, [])
     return
   }
 
@@ -99,18 +97,39 @@ fn draw_day(edit sketch: Sketch, scene: Scene, area: Area, block: Block, place: 
   sketch.write(name, :caption, header.trim(left: 7.0))
   sketch.underline(header, :rule)
   draw_reference(edit sketch, header.right_strip(8.0), scene.book.page_of(:day(day)))
+  draw_day_body(edit sketch, body, block.options, scene.plan.entries_on(day))
+}
 
-  titles = scene.plan.entries_on(day).map(entry => entry.title_with_times())
-  if band > 0.0 {
-    draw_entries(edit sketch, body.top_strip(band).trim(left: 0.8), titles, 3.5)
-  } else {
-    draw_entries(edit sketch, body.trim(left: 7.0), titles, lines_in(body)[0].height)
+fn draw_day_body(edit sketch: Sketch, body: Area, options: Options, entries: [Entry]) {
+  claim sketch.adds_no_date_to(old sketch)
+
+  if options.ruling != :hours {
+    draw_ruling(edit sketch, body, options)
+    draw_entries(edit sketch, body.trim(left: 7.0), listed(entries, []), lines_in(body)[0].height)
+    return
   }
+
+  // Hours start below a band for the list, so that they line up from one day to the next.
+  band = body.top_strip(min(7.0, body.height / 2.0))
+  sketch.fill(band, :wash)
+  draw_entries(edit sketch, band.trim(left: 0.8), listed(entries, [options.hours]), 3.5)
+  draw_hours(edit sketch, body.trim(top: band.height), options.hours, entries: entries)
+}
+
+// What the list of a day with these rulers says.
+fn listed(entries: [Entry], rulers: [Hours]) -> List<Text> {
+  left_in_list(entries, rulers).map(entry => entry.title_with_times())
+}
+
+// A week's or a month's own rulers belong to no day, so they stay empty.
+fn own_entries(scene: Scene) -> List<Entry> {
+  if scene.subject() is :day(day) { scene.plan.entries_on(day) } else { [] }
 }
 
 fn draw_agenda(edit sketch: Sketch, scene: Scene, area: Area) {
-  titles = if scene.subject() is :day(day) {
-    scene.plan.entries_on(day).map(entry => entry.title_with_times())
+  titles = if scene.subject() is :day(_) {
+    rulers = scene.plan.daily.blocks.filter(block => block.kind == :hours)
+    listed(own_entries(scene), rulers.map(block => block.options.hours))
   } else {
     runs_in(scene.plan, scene.months()[0]).map(run => run.text())
   }

@@ -1,6 +1,8 @@
 // The parts of a page that are there to be written on, and their captions.
 import unicode
 import ../rules/block { Hours, Options }
+import ../rules/entry { Entry }
+import ../rules/ruler { Ruler }
 import ./area { Area, steps_in }
 import ./entry_lists { fitted, indent_at }
 import ./lettering { shortened }
@@ -8,6 +10,8 @@ import ./sketch { Sketch, Style }
 
 const caption_height = 5.5
 const least_line_height = 5.4
+const hour_width = 4.0
+const row_line_height = 3.0
 
 // The style sheet spaces the dots along each row by this much too.
 const grid_step = 5.0
@@ -74,24 +78,48 @@ fn draw_squares(edit sketch: Sketch, area: Area) {
   }
 }
 
-// A short ruler marks only every second or third hour, and a tall one adds the half hours.
-pub fn draw_hours(edit sketch: Sketch, area: Area, hours: Hours) {
+// A short ruler marks only every second or third hour, and a tall one adds the half hours. It shows
+// those of `entries` that start within its hours.
+pub fn draw_hours(edit sketch: Sketch, area: Area, hours: Hours, entries: [Entry] = []) {
   claim sketch.adds_no_date_to(old sketch)
 
-  count = hours.to - hours.from
-  step = count.ceil_div(max(1, steps_in(area.height, 3.5)))
-  rows = count.ceil_div(step)
-  for index in 0..rows {
-    row = area.row(index, rows)
-    hour = hours.from + index * step
-    sketch.write(hour.zero_pad(2), :quiet, row.top_strip(min(row.height, 4.5)).left_strip(5.0))
-    if row.height >= 9.0 { sketch.underline(row.row(0, 2).trim(left: 6.0), :dotted) }
-    sketch.underline(row, :hairline)
+  ruler = Ruler.of(hours, steps_in(area.height, 3.5))
+  for shade in ruler.shades(entries) {
+    (top, bottom) = (ruler.depth_of(shade.start), ruler.depth_of(shade.end))
+    strip =
+      area.trim(left: hour_width, top: top * area.height, bottom: (1.0 - bottom) * area.height)
+    sketch.fill(strip, :shade)
+  }
+
+  for index in 0..ruler.row_count() {
+    titles = ruler.entries_in(index, entries).map(entry => entry.title_with_start())
+    draw_hour(edit sketch, area.row(index, ruler.row_count()), ruler.hour_of(index), titles)
   }
 }
 
-// Writes entries' titles from the top of an area.
-pub fn draw_entries(edit sketch: Sketch, area: Area, titles: [Text], line_height: F64) {
+fn draw_hour(edit sketch: Sketch, row: Area, hour: Int, titles: [Text]) {
+  claim sketch.adds_no_date_to(old sketch)
+
+  number = row.top_strip(min(row.height, 4.5)).left_strip(hour_width)
+  sketch.write(hour.zero_pad(2), :quiet, number)
+
+  // The first line is level with the number, and the half hour gives way to lines that reach it.
+  list = row.trim(left: hour_width + 0.5, top: (number.height - row_line_height) / 2.0)
+  lines = draw_entries(edit sketch, list, titles, row_line_height)
+  if row.height >= 9.0 and list.y + F64(lines) * row_line_height <= row.middle_y() {
+    sketch.underline(row.row(0, 2).trim(left: 6.0), :dotted)
+  }
+
+  sketch.underline(row, :hairline)
+}
+
+// Writes entries' titles from the top of an area, and returns how many lines they took.
+pub fn draw_entries(
+  edit sketch: Sketch,
+  area: Area,
+  titles: [Text],
+  line_height: F64,
+) -> ignorable Size {
   claim sketch.adds_no_date_to(old sketch)
 
   size = Style.entry.size
@@ -100,4 +128,6 @@ pub fn draw_entries(edit sketch: Sketch, area: Area, titles: [Text], line_height
     place = area.line(index, line_height).trim(left: indent_at(line.start, size))
     sketch.write(line.text, :entry, place)
   }
+
+  lines.size
 }

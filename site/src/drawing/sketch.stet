@@ -3,7 +3,7 @@ import ./area { Area }
 import ./lettering { width_of }
 
 pub type Pen = hairline | dotted | dots | rule | accent
-pub type Paint = tint | wash | solid | ring
+pub type Paint = tint | shade | wash | solid | ring
 pub type Align = start | middle | end
 
 // `spread` is how much wider than plain text the style's weight and spacing make it.

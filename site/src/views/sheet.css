@@ -12,6 +12,7 @@
 }
 
 .paint-tint { fill: color-mix(in srgb, var(--ink) 20%, white); }
+.paint-shade { fill: color-mix(in srgb, var(--ink) 13%, white); }
 .paint-wash { fill: color-mix(in srgb, var(--ink) 6%, white); }
 .paint-solid { fill: var(--ink); }
 .paint-ring { fill: none; stroke: var(--gray); stroke-width: 0.14; }
