@@ -1,12 +1,12 @@
 // Designs for tests to generate: any of the book's choices, and templates after a run of edits.
 import ../rules/arrange { Grip }
-import ../rules/block { Kind, Options, Ruling, Section }
+import ../rules/block { Hours, Kind, Options, Ruling, Section }
 import ../rules/calendar { DateRange, Weekday }
 import ../rules/entry { Entry }
 import ../rules/layout { Layout }
 import ../rules/outline { Straddle }
 import ../rules/plan { Paper, Plan }
-import ../rules/samples { date, day, named }
+import ../rules/samples { date, day, named, timed }
 import ../rules/templates { templates }
 
 pub type Step = Int where -12 <= it <= 12
@@ -16,6 +16,7 @@ pub type Edit =
   | add(Kind)
   | remove(u8)
   | rule(u8, Ruling)
+  | set_hours(u8, Hours)
   | spread(Bool)
 
 pub fn edited(before: Layout, step: Edit) -> Layout {
@@ -28,6 +29,8 @@ pub fn edited(before: Layout, step: Edit) -> Layout {
     :remove(which) => before.without(which % count)
     :rule(which, ruling) =>
       before.with_options(which % count, Options { label: "A rather long label", ruling })
+    :set_hours(which, hours) =>
+      before.with_options(which % count, Options { ruling: :hours, hours })
   }
 }
 
@@ -69,7 +72,8 @@ pub fn Design.plan(self) -> Plan {
   plan
 }
 
-// The first day is crowded, and most have nothing. A title of one letter is never cut or wrapped.
+// The first day is crowded, and many have nothing. A title of one letter is never cut or wrapped,
+// unless it has a time before it.
 fn entries_from(first: Int) -> List<Entry> {
   [
     Entry { id: 1, title: "E", repeat: :once(first) },
@@ -101,6 +105,15 @@ fn entries_from(first: Int) -> List<Entry> {
       is_on_months: false,
       breaks: :is_break,
     },
+    timed(Entry { id: 10, title: "L", repeat: :weekly_on([:monday, :thursday]) }, "20:30-23:00"),
+    timed(Entry { id: 11, title: "J", repeat: :every_few_weeks(2, first) }, "09:45-11:10"),
+    timed(
+      Entry { id: 12, title: "I", repeat: :every_few_weeks(1, first), breaks: :skips },
+      "09:00-10:00",
+    ),
+    timed(Entry { id: 13, title: "P", repeat: :every_few_weeks(4, first) }, "09:00"),
+    timed(Entry { id: 14, title: "S", repeat: :monthly_weekday(:first, :monday) }, "06:59-08:00"),
+    timed(Entry { id: 15, title: "T", repeat: :monthly_date(2) }, "21:00"),
   ]
 }
 

@@ -1,7 +1,7 @@
 // Reads whole books as their owner would. A proof can say that a date or a reference is written
 // somewhere on its page, and this checks what it's written beside.
 import time { Date }
-import ../rules/block { Block, Kind, Options, Ruling, Section }
+import ../rules/block { Block, Hours, Kind, Options, Ruling, Section }
 import ../rules/book { Subject }
 import ../rules/calendar { Day, Month, Weekday }
 import ../rules/entry { Entry }
@@ -49,24 +49,99 @@ fn due_on(scene: Scene, day: Day, on_calendar: Bool = false) -> List<Entry> {
   if not scene.plan.range.has(day) { return [] }
   var due = scene.plan.entries.filter(it => is_due(it, day))
   if due.any(it => it.breaks == :is_break) { due.retain(it => it.breaks != :skips) }
-  due.filter(it => it.is_on_months or not on_calendar)
+  due.retain(it => it.is_on_months or not on_calendar)
+
+  var in_order = due.filter(it => it.times is none)
+  while in_order.size < due.size {
+    left = due.filter(it => not in_order.has(it))
+    earliest = left.filter_map(it => it.times?.start).min()
+    in_order += left.filter(it => it.times?.start == earliest)
+  }
+
+  in_order
 }
 
-fn titles_on(scene: Scene, day: Day, on_calendar: Bool = false) -> List<Text> {
-  due_on(scene, day, on_calendar: on_calendar).map(it => it.title)
+fn clock(minute: Int) -> Text {
+  "{time.TimeOfDay.from_ms_since_midnight(60_000 * minute)}".first_bytes(5)
+}
+
+fn title_of(entry: Entry, with_end: Bool = false) -> Text {
+  times = entry.times else return entry.title
+  until = if with_end and times.end is some(end) { "–{clock(end)}" } else { "" }
+  "{clock(times.start)}{until} {entry.title}"
+}
+
+// Each entry's lines. Its later ones are indented.
+fn entries_in(part: Sketch) -> List<List<Label>> {
+  var entries = List<List<Label>>()
+  for line in part.labels.filter(it => it.style == :entry) {
+    if entries.is_empty() or line.x() == entries[0][0].x() { entries.push([]) }
+    entries[entries.size - 1].push(line)
+  }
+
+  entries
+}
+
+// A title is on one line if it fits there. entry_lists.tests checks where the others break.
+fn check_title(lines: [Label], title: Str) {
+  if width_of(title, 2.4) <= lines[0].area.width {
+    expect lines.map(it => it.text) == [Text(title)]
+    return
+  }
+
+  (read, whole) = (lines.map(it => it.text).join("").replace(" ", ""), title.replace(" ", ""))
+  expect read == whole or read.strip_suffix("…") is some(start) and whole.starts_with(start)
 }
 
 // Every title is printed, in order, or else the last line counts those that aren't.
 fn check_entries(part: Sketch, titles: [Text]) {
-  lines = part.texts(:entry)
-  if 0 < lines.size < titles.size {
-    shown = lines.size - 1
-    count = "+{titles[shown..].size}"
-    is_narrow =
-      part.labels.any(it => it.style == :entry and it.area.width < width_of("{count} more", 2.4))
-    expect lines == titles[..shown] + [if is_narrow { count } else { "{count} more" }]
+  var printed = entries_in(part)
+  if 0 < printed.size < titles.size {
+    last = only(printed.remove(printed.size - 1))
+    count = "+{titles[printed.size..].size}"
+    is_narrow = last.area.width < width_of("{count} more", 2.4)
+    expect last.text == if is_narrow { count } else { "{count} more" }
   } else {
-    expect lines == titles
+    expect printed.size == titles.size
+  }
+
+  for i, lines in printed { check_title(lines, titles[i]) }
+}
+
+fn is_within(entry: Entry, hours: Hours) -> Bool {
+  entry.times is some(times) and hours.from <= times.start / 60 < hours.to
+}
+
+// A day's list has all the entries that none of its rulers has.
+fn check_list(part: Sketch, due: [Entry], rulers: [Hours]) {
+  left = due.filter(it => rulers.all(hours => not is_within(it, hours)))
+  check_entries(part, left.map(it => title_of(it, with_end: true)))
+}
+
+// The rows are found by their printed numbers, and the last ends at `foot`.
+fn check_ruler(part: Sketch, due: [Entry], hours: Hours, foot: F64) {
+  marks = part.labels.filter(it => it.style == :quiet)
+  starts = marks.map(it => it.text.to_int() else panic("that isn't an hour")) + [Int(hours.to)]
+  tops = marks.map(it => it.area.y) + [foot]
+  own = due.filter(it => is_within(it, hours))
+  for i, mark in marks {
+    row = part_in(part, Area { ..mark.area, width: 1000.0, height: tops[i + 1] - tops[i] })
+    in_row = own.filter(it => is_within(it, Hours { from: starts[i], to: starts[i + 1] }))
+    check_entries(row, in_row.map(it => title_of(it)))
+  }
+
+  // A minute is shaded once if an entry takes it, and otherwise not at all.
+  shades = part.shapes.filter(it => it.paint == :shade).map(it => it.area)
+  if own.is_empty() {
+    expect shades.is_empty()
+    return
+  }
+
+  per_minute = (tops[1] - tops[0]) / F64(60 * (starts[1] - starts[0]))
+  for minute in 0..24 * 60 {
+    y = tops[0] + per_minute * (F64(minute - 60 * hours.from) + 0.5)
+    is_taken = own.any(it => it.times is some(times) and times.start <= minute < (times.end else 0))
+    expect shades.count(it => it.y < y < it.bottom()) == Int(is_taken and y < foot)
   }
 }
 
@@ -86,13 +161,18 @@ fn only(labels: [Label]) -> Label {
   labels[0]
 }
 
-fn check_day(scene: Scene, part: Sketch, day: Day) {
+fn check_day(scene: Scene, part: Sketch, block: Block, day: Day) {
   is_dated = scene.plan.range.has(day)
   name = only(part.labels.filter(it => it.style is :caption | :outside)).text
   expect name.size >= 3 and weekday_name(day).upper_ascii().starts_with(name)
   expect part.texts(:date).join(" ") == if is_dated { "{date(day).day}" } else { "" }
   expect part.texts(:reference) == reference_to(scene, :day(day))
-  check_entries(part, titles_on(scene, day))
+
+  (due, area) = (due_on(scene, day), scene.area_of(block.frame))
+  if block.options.ruling != :hours { return check_list(part, due, []) }
+  head = part.labels.first_where(it => it.style == :quiet) else panic("the ruler is missing")
+  check_list(part_in(part, area.top_strip(head.area.y - area.y)), due, [block.options.hours])
+  check_ruler(part, due, block.options.hours, area.bottom())
 }
 
 // What's under a date or a week's number, down to the next one.
@@ -121,7 +201,10 @@ fn check_calendar(scene: Scene, grid: Block, month: Month) {
     above = part_in(half, Area { ..figure.area, y: 0.0, height: figure.area.y })
     expect above.texts(:caption) == [weekday_name(day).first_bytes(3).upper_ascii()]
     expect cell_under(half, figure).texts(:reference) == reference_to(scene, :day(day))
-    check_entries(cell_under(half, figure), titles_on(scene, day, on_calendar: true))
+    check_entries(
+      cell_under(half, figure),
+      due_on(scene, day, on_calendar: true).map(it => title_of(it)),
+    )
     expect half.shapes.any(it => holds(it.area, figure.area)) == (date(day).weekday() >= 6)
 
     week = week_with(scene, day)
@@ -150,7 +233,7 @@ fn check_small_month(scene: Scene, part: Sketch, month: Month, has_weeks: Bool) 
       == reference_to(scene, :week(week_with(scene, day))).filter(_ => has_weeks)
 
     is_own = scene.subject() == :day(day)
-    is_circled = is_own or not titles_on(scene, day, on_calendar: true).is_empty()
+    is_circled = is_own or not due_on(scene, day, on_calendar: true).is_empty()
     expect part_in(part, figure.area).shapes.size == Int(is_circled)
     expect (figure.style == :reversed) == is_own
   }
@@ -283,8 +366,19 @@ fn check_lettering(scene: Scene, drawn: Sketch) {
 
 fn check_block(scene: Scene, part: Sketch, block: Block) {
   match (block.kind, scene.subject()) {
-    (:day(place), :week(week)) => check_day(scene, part, week + place)
-    (:agenda, :day(day)) => check_entries(part, titles_on(scene, day))
+    (:day(place), :week(week)) => check_day(scene, part, block, week + place)
+    (:hours, :day(day)) => check_ruler(
+      part,
+      due_on(scene, day),
+      block.options.hours,
+      scene.area_of(block.frame).bottom(),
+    )
+    (:hours | :notes, _) =>
+      expect part.texts(:entry).is_empty() and part.shapes.all(it => it.paint != :shade)
+    (:agenda, :day(day)) => {
+      rulers = scene.plan.daily.blocks.filter(it => it.kind == :hours).map(it => it.options.hours)
+      check_list(part, due_on(scene, day), rulers)
+    }
     (:agenda, :month(month)) => check_entries(part, agenda_of(scene, month))
     (:habits, _) => check_habits(scene, part)
     (:heading, _) => check_heading(scene, part)
@@ -313,7 +407,7 @@ fn agenda_of(scene: Scene, month: Month) -> List<Text> {
   lines.map(((entry, first, last)) => {
     ends: List<Int> = if first == last { [first] } else { [first, last] }
     dates = ends.map(day => "{weekday_name(day).first_bytes(3)} {date(day).day}")
-    "{dates.join(" – ")} · {entry.title}"
+    "{dates.join(" – ")} · {title_of(entry)}"
   })
 }
 
@@ -372,6 +466,15 @@ test "a day has its entries however it's ruled" {
     plan.set_layout(plan.weekly.with_options(0, Options { ruling }))
     proofread(plan)
   }
+}
+
+test "a day has its entries whatever hours its rulers have" {
+  (from, to) = each((0, 24), (6, 9), (9, 10), (10, 23), (21, 24))
+  options = Options { ruling: :hours, hours: Hours { from, to } }
+  var plan = Plan { ..from_templates(u8(each(0..3))), range: range("2027-12-20", "2028-01-03") }
+  plan.set_layout(plan.weekly.with_options(0, options))
+  plan.set_layout(plan.daily.with_options(1, options))
+  proofread(plan)
 }
 
 test "the smallest calendar reads true wherever the fold cuts it" {
