@@ -42,6 +42,12 @@ fn run(shortcut: Shortcut) {
   }
 }
 
+// The designer stands in the book's place, so it has to make way.
+fn show_page(number: Int) {
+  if @tool == :layouts { @tool = :book }
+  reader.open_at(number)
+}
+
 view Page() {
   live plan = planner.current
 
@@ -53,7 +59,7 @@ view Page() {
     on.focusin={planner.end_typing()}
   >
     <div class="studio">
-      <TopBar/>
+      <TopBar on.turn={show_page(value)}/>
       <Tools/>
       <main class="stage">
         if @tool == :layouts { <Designer/> } else { <Reader/> }

@@ -3,6 +3,7 @@ import ../rules/block { Block, Options }
 import ../rules/book { Subject }
 import ../rules/calendar { Month, month_of, week_number, week_of }
 import ../rules/layout { Layout }
+import ../rules/plan { section_of }
 import ./blocks { date_shown, draw_block }
 import ./calendars { points_to_weeks }
 import ./front_pages { draw_cover, draw_overview }
@@ -128,4 +129,18 @@ fn draw_tab(edit sketch: Sketch, scene: Scene, month: Month) {
   for index, letter in name.bytes {
     sketch.write("{Char(letter)}", :tab, letters.row(index, 3), align: :middle)
   }
+}
+
+// Whether a page has entries that are only counted. To be quick, this draws only the blocks that
+// can have entries.
+pub fn is_crowded(scene: Scene) -> Bool {
+  section = section_of(scene.subject()) else return false
+  var sketch = Sketch {}
+  for block in scene.plan.layout(section).blocks {
+    if block.kind is :calendar | :day(_) | :hours | :agenda and block.is_on(scene.page().part) {
+      draw_block(edit sketch, scene, block)
+    }
+  }
+
+  sketch.is_crowded
 }

@@ -1,3 +1,4 @@
+import ../rules/block { Options }
 import ../rules/calendar { DateRange, Weekday, date_of }
 import ../rules/outline { Straddle }
 import ../rules/plan { Plan }
@@ -265,4 +266,13 @@ test "a day lists its untimed entries, and then the timed ones by start" {
   expect drawn(plan, 95).texts(:entry) == in_order and drawn(plan, 90).texts(:entry) == in_order
   journal = Plan { ..plan, has_days: true, daily: templates(:daily)[1].layout }
   expect drawn(journal, 383).texts(:entry) == ["Bins", "Rent", "09:00 Vet", "+2 more"]
+}
+
+test "habits that are counted don't make a page crowded, and nor does a name that reads as a count" {
+  var plan = planner_with([named("+2 more", :weekly(:monday))])
+  plan.set_layout(plan.weekly.with_options(10, Options { habits: "a\n".repeat(20) }))
+  expect drawn(plan, 8).texts(:entry) == ["+2 more"]
+    and drawn(plan, 8).texts(:figure).has("+11 more")
+  book = plan.book()
+  expect not is_crowded(Scene { plan, book, number: 8 })
 }

@@ -12,7 +12,7 @@ import ../rules/samples { range }
 import ./area { Area }
 import ./designs { Design }
 import ./lettering { width_of }
-import ./pages { draw_page }
+import ./pages { draw_page, is_crowded }
 import ./scene { Scene }
 import ./sketch { Label, Sketch }
 
@@ -417,6 +417,7 @@ fn proofread(plan: Plan) {
     scene = Scene { plan, book, number: i + 1 }
     drawn = draw_page(scene)
     check_lettering(scene, drawn)
+    expect is_crowded(scene) == drawn.texts(:entry).any(it => it.starts_with("+"))
     if page.subject != :cover { check_margins(scene, drawn) }
     if page.subject is :overview(position) { check_overview(scene, drawn, position) }
 

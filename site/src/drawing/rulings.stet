@@ -129,5 +129,6 @@ pub fn draw_entries(
     sketch.write(line.text, :entry, place)
   }
 
+  if titles.size > lines.size { sketch.is_crowded = true }
   lines.size
 }

@@ -29,7 +29,13 @@ pub data Shape { paint: Paint, area: Area, radius: F64 }
 // A line of text, halfway down its area. `link` is the page that it refers to.
 pub data Label { text: Text, style: Style, area: Area, align: Align, size: F64, link: Int? }
 
-pub data Sketch { shapes: List<Shape> = [], strokes: List<Stroke> = [], labels: List<Label> = [] }
+// A sketch is crowded if some entries are only counted on it, as in "+2 more".
+pub data Sketch {
+  shapes: List<Shape> = [],
+  strokes: List<Stroke> = [],
+  labels: List<Label> = [],
+  is_crowded: Bool = false,
+}
 
 pub fn Sketch.fill(edit self, area: Area, paint: Paint, radius: F64 = 0.0) {
   @shapes.push(Shape { paint, area, radius })

@@ -2,6 +2,8 @@
 import icons { Icon }
 import widgets/dialog { Dialog }
 import widgets/toasts
+import ../drawing/pages { is_crowded }
+import ../drawing/scene { Scene }
 import ../rules/booklet { pages_per_booklet, sheets_per_booklet }
 import ../state/planner
 import ../state/reading
@@ -44,17 +46,23 @@ task notice_printed {
   }
 }
 
-pub view PrintButton() {
+pub view PrintButton(on.turn: Int) {
   <button class="primary" on.click={ask()}><Icon name={icons.printer}/>"Print…"</button>
-  if @is_asking { <PrintDialog/> }
+  if @is_asking { <PrintDialog on.turn={on.turn(value)}/> }
 }
 
-view PrintDialog() {
+view PrintDialog(on.turn: Int) {
   live paper = planner.current.paper
 
   <Dialog aria-label="Print your planner" on.close={@is_asking = false}>
     <form on.submit={print()}>
       <h2>"Print {reading.page_count} pages"</h2>
+      <CrowdedPages
+        on.turn={
+          on.turn(value)
+          @is_asking = false
+        }
+      />
       <Choice choice={:pages} title="Pages in order">
         "{(reading.page_count / 2).with_noun("sheet", "sheets")} of {@paper.title}. For a ring binder, a print shop, or a PDF whose page references are links."
       </Choice>
@@ -68,6 +76,38 @@ view PrintDialog() {
       </footer>
     </form>
   </Dialog>
+}
+
+// The pages are gone through once the dialog is open, a few at a time, so that it never waits.
+view CrowdedPages(on.turn: Int) {
+  var crowded: List<Int> = []
+
+  task find_them {
+    restart on planner.current
+
+    @crowded = []
+    (plan, book) = (copy planner.current, copy planner.book)
+    var found = List<Int>(), pause_at = Clock.monotonic()
+    for number in 1..=book.pages.size {
+      if Clock.monotonic() >= pause_at {
+        await sleep(1ms)
+        pause_at = Clock.monotonic() + 10ms
+      }
+
+      if is_crowded(Scene { plan, book, number }) { found.push(number) }
+    }
+
+    @crowded = found
+  }
+
+  first = @crowded.first() else return
+
+  <div class="alert warning crowded" role="status">
+    <p>
+      "{@crowded.size.with_noun("page has", "pages have")} entries that are only counted, as in “+2 more”."
+    </p>
+    <button type="button" class="small" on.click={on.turn(first)}>"Turn to page {first}"</button>
+  </div>
 }
 
 view Choice(choice: Format, title: Str, children: view()) {

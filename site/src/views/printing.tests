@@ -1,4 +1,8 @@
+import json
 import test_tabs { BrowserTab, css, open_tab, role, wait }
+import ../rules/plan { Plan }
+import ../rules/samples { busy_day, once, planner_with }
+import ../rules/templates { templates }
 
 with test_tabs
 
@@ -60,4 +64,51 @@ test "the dialog names the paper to load, and the edge to flip it on" {
   tab.click(role(:radio, "Folded booklets"))
   expect tab.has_text(role(:dialog), "flip on the short edge")
   expect tab.has_text(role(:dialog), "Take the sheets 4 at a time")
+}
+
+// Opens the dialog on a design, and gives it time to go through the pages.
+fn asked_to_print(design: Plan) -> BrowserTab {
+  tab = open_tab("/")
+  tab.store(:unsent, "plan", json.encode(design))
+  tab.click("Print…")
+  wait(1s)
+  tab
+}
+
+const timetable = Plan { ..planner_with(busy_day), has_days: true }
+const journal = Plan { ..timetable, daily: templates(:daily)[1].layout }
+
+test "the dialog says nothing of counted entries until there are some" {
+  tab = asked_to_print(timetable)
+  expect tab.count(role(:dialog)) == 1 and tab.count(css(".crowded")) == 0
+
+  // Another tab changes the design while the dialog is open.
+  tab.store(:unsent, "plan", json.encode(journal))
+  wait(1s)
+  expect tab.texts(css(".crowded p"))
+    == ["1 page has entries that are only counted, as in “+2 more”."]
+  expect not tab.is_disabled("Print or save as PDF")
+}
+
+test "the warning's button opens the book at that page, whatever was in its place" {
+  set_time_limit(2m)
+  tab = asked_to_print(journal)
+  tab.click("Cancel")
+  tab.click(each("Entries", "Layouts", "All pages"))
+  tab.click("Print…")
+  wait(1s)
+  tab.click("Turn to page 383")
+  expect tab.count(role(:dialog)) == 0
+  expect tab.texts(css(".opening .text-folio")) == ["382", "383"]
+  expect tab.texts(css(".opening .text-entry")) == ["Bins", "Rent", "09:00 Vet", "+2 more"]
+}
+
+test "a crowded row counts as a crowded list does, and the button goes to the first page" {
+  var design = Plan { ..journal, weekly: templates(:weekly)[1].layout }
+  design.put_entry(none, once("Tax", "2027-09-09", at: "09:45"))
+  tab = asked_to_print(design)
+  expect tab.texts(css(".crowded > *"))
+    == ["2 pages have entries that are only counted, as in “+2 more”.", "Turn to page 379"]
+  tab.click("Turn to page 379")
+  expect tab.texts(css(".text-entry")) == ["Bins", "Rent", "09:00 Vet", "+2 more", "17:00 Piano"]
 }

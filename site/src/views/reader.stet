@@ -9,6 +9,11 @@ import ./sheet { Leaf, Sheet }
 
 var shows_all = false
 
+pub fn open_at(number: Int) {
+  reading.turn_to(number)
+  @shows_all = false
+}
+
 pub view Reader() {
   if @shows_all { <Gallery on.choose={@shows_all = false}/> } else { <OpenBook/> }
   <PageControls/>

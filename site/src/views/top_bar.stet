@@ -2,7 +2,7 @@ import icons { Icon }
 import ../state/planner
 import ./printing { PrintButton }
 
-pub view TopBar() {
+pub view TopBar(on.turn: Int) {
   <header class="top-bar">
     <h1><Icon name={icons.notebook_tabs}/>"Planner Maker"</h1>
     <button
@@ -23,6 +23,6 @@ pub view TopBar() {
     >
       <Icon name={icons.redo_2}/>
     </button>
-    <PrintButton/>
+    <PrintButton on.turn={on.turn(value)}/>
   </header>
 }
