@@ -5,7 +5,7 @@
 }
 
 .weekdays { display: grid; grid-template-columns: repeat(7, minmax(0, 1fr)); gap: 0; }
-.weekdays label { display: grid; gap: 0.2rem; justify-items: center; }
+.weekdays label { display: flex; flex-direction: column; gap: 0.2rem; align-items: center; }
 .extras { justify-self: start; }
 
 .preview {

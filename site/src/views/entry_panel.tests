@@ -287,3 +287,13 @@ test "the form refuses an end that's alone or isn't after its start, and says wh
   tab.click("Save entry")
   expect tab.texts(css(".text-entry")) == ["00:00 Shift"]
 }
+
+test "the weekdays stay apart on a phone" {
+  tab = open_entries()
+  tab.resize(360, 740)
+  start_entry(tab, "Gym", "Every week")
+  expect tab.count(css(".weekdays label")) == 7
+  for name in ["Mon", "Wed", "Sun"] {
+    expect not tab.overflows_horizontally(css(".weekdays label", text: name))
+  }
+}
