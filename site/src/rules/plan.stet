@@ -160,9 +160,7 @@ pub fn Plan.entries_on(self, day: Day) -> List<Entry> {
     }
   }
 
-  claim every rank: Int {
-    result.filter(it => it.rank() == rank) == due.filter(it => it.rank() == rank)
-  }
+  claim keeps_ties(result, due, (one, other) => one.rank() < other.rank())
 
   @entries.filter(it => @has_on(it, day)).sorted_by(it => it.rank())
 }

@@ -27,9 +27,13 @@ fn starts_within(entry: Entry, hours: Hours) -> Bool {
   entry.times is some(times) and 60 * hours.from <= times.start < 60 * hours.to
 }
 
+fn Ruler.row_of(self, entry: Entry) -> Int? {
+  times = try entry.times
+  if starts_within(entry, @hours) { (times.start / 60 - @hours.from) / @step } else { none }
+}
+
 pub fn Ruler.entries_in(self, row: Int, entries: [Entry]) -> List<Entry> {
-  from = @hour_of(row)
-  entries.filter(it => starts_within(it, Hours { from, to: min(from + @step, @hours.to) }))
+  entries.filter(it => @row_of(it) == row)
 }
 
 // The entries that stay in the list of a day which has these rulers.

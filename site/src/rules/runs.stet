@@ -6,14 +6,32 @@ import ./plan { Plan }
 // An entry, on every day from `first` to `last`.
 pub data Run { entry: Entry, first: Day, last: Day }
 
+// A run spans no day that its entry isn't on, such as one that a break took.
+spec fn Run.is_true_to(self, plan: Plan, month: Month) -> Bool {
+  month.first_day() <= @first <= @last <= month.last_day()
+    and every day in @first..=@last { plan.calls_for(@entry, day) }
+}
+
 // An entry of several days has one run for each unbroken stretch, and any other has one a day.
 pub fn runs_in(plan: Plan, month: Month) -> List<Run> {
+  claim every run in result { run.is_true_to(plan, month) }
+
   var runs = List<Run>()
   for day in month.first_day()..=month.last_day() {
+    invariant every run in runs { run.is_true_to(plan, month) }
+
     for entry in plan.month_entries_on(day) {
+      invariant every run in runs { run.is_true_to(plan, month) }
+
       if joins(plan, month, entry, day - 1) { continue }
       var last = day
-      while joins(plan, month, entry, last + 1) { last += 1 }
+      while joins(plan, month, entry, last + 1) {
+        invariant day <= last <= month.last_day()
+        invariant every it in day..=last { plan.calls_for(entry, it) }
+
+        last += 1
+      }
+
       runs.push(Run { entry, first: day, last })
     }
   }
