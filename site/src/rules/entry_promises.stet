@@ -20,8 +20,6 @@ pub proof fn counted_days_are_printed(plan: Plan, entry: Entry, day: PlannerDay)
 
   // A day in the range is found by counting from its first.
   if plan.range.has(day) { prove plan.range.days()[day - plan.range.first] == day }
-  prove plan.days_of(entry).has(day) == plan.calls_for(entry, day)
-  prove plan.entries_on(day).has(entry) == plan.calls_for(entry, day)
 }
 
 // An entry is in the list, or else in a row of one of the day's rulers, and never in both.

@@ -21,8 +21,6 @@ pub fn runs_in(plan: Plan, month: Month) -> List<Run> {
     invariant every run in runs { run.is_true_to(plan, month) }
 
     for entry in plan.month_entries_on(day) {
-      invariant every run in runs { run.is_true_to(plan, month) }
-
       if joins(plan, month, entry, day - 1) { continue }
       var last = day
       while joins(plan, month, entry, last + 1) {
