@@ -297,3 +297,14 @@ test "the weekdays stay apart on a phone" {
     expect not tab.overflows_horizontally(css(".weekdays label", text: name))
   }
 }
+
+test "a time or a date that's half typed isn't saved as none" {
+  tab = open_entries()
+  tab.resize(1000, 900)
+  start_entry(tab, "Shift", "Monthly, on a date")
+  tab.click("Add times, dates or breaks")
+  tab.type("Start time", "09:00")
+  tab.press_in(each("End time", "Last date"), "1")
+  tab.click("Save entry")
+  expect tab.count(css("dialog")) == 1 and names(tab).size == 4
+}
