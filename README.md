@@ -84,13 +84,15 @@ These are proved too:
 - A book has each month and week that touches its range, and each day if daily pages are chosen, and no others. Its weeks come in order, and so do its days.
 - Every page but the cover has its own number written on it.
 - A book's length is a multiple of four. The booklet order has each page exactly once, with the even ones on the left, and folded booklets read straight through. Printing in that order is only tested.
-- In all seven ways of repeating, an entry falls on just the days that the standard calendar gives it. A day's list has just the entries that fall on it, in your order. Writing that list on the page is only tested.
+- In all eight ways of repeating, an entry is on just the days that the standard calendar, its own dates and the breaks leave it. A day has just those entries: the untimed first, then the timed by start, with ties in your order. The days that are counted for an entry are the same ones. No day has both a break and an entry that skips breaks. Writing them on the monthly, weekly and daily pages is only tested.
+- Each of a day's entries is left in its list exactly when it starts within none of its rulers' hours. Otherwise each ruler that has that hour gives it just one row, the one that holds its start. See [entry_promises.stet](site/src/rules/entry_promises.stet). Which rulers a day has, where the rows are drawn, and the shades are only tested.
+- A run in a month's list stays inside the month, and spans no day that its entry isn't on. That the list has every run, whole and once, is only tested.
 - Saving an entry in a design loses, changes and moves no other, and an edit leaves no second copy unless another tab has changed that entry meanwhile. The form that feeds it is only tested.
 - A list of entries takes no more lines than it has, and gives up none of an entry's lines while one is empty. It has a first line for every entry, or else its last line counts the rest. Breaking a name into lines, what the lines say, and who gets the spare ones are only tested.
 - A replacement that needs no question loses no entry, title or dates, and no block of a layout that isn't a template, unless the design is an untouched new planner. That the controls go by this rule, and that it asks no more than it should, are only tested.
 - Two dates are accepted as a range exactly when they're in order and within the limits below.
 
-One rule is **checked at run time,** on every edit and every file that's opened: a layout's blocks fit its pages and don't overlap, a weekly one has each of its seven days once and no calendar or entry list, and a monthly one has one calendar. It's proved that no layout gets round that check, and that none is refused for any other reason. The claims share the check's own idea of what fits, so that is only tested, and so is which arrangement a drag or a key proposes.
+Two rules are **checked at run time,** on every edit and every file that's opened. One is that an entry's times and dates are in order, and that a weekly one has a weekday. The other is that a layout's blocks fit its pages and don't overlap, a weekly one has each of its seven days once and no calendar or entry list, and a monthly one has one calendar. It's proved that no layout gets round that check, and that none is refused for any other reason. The claims share the check's own idea of what fits, so that is only tested, and so is which arrangement a drag or a key proposes.
 
 The rest is **only tested**:
 
@@ -98,6 +100,8 @@ The rest is **only tested**:
 |-|-|
 | The order of the months, which month a straddling week follows, and where the cover, overview and notes pages go | [book_model.tests](site/src/rules/book_model.tests), against a slow model |
 | That each date is by its weekday, its entries, its week's number and the right page references, where the tabs stand, and that text is legible and, by the table of widths, doesn't overlap | [proofreading.tests](site/src/drawing/proofreading.tests), on generated designs |
+| That each entry is in its row or its list and never both, that shades are to scale, and that the print dialog counts just the pages with "+2 more" | proofreading.tests again, [timetable.tests](site/src/drawing/timetable.tests), and [test/timetable.mjs](test/timetable.mjs) on the longest book |
+| That the form and a file refuse a bad entry, and that a design from before entries had times opens | [entry_panel.tests](site/src/views/entry_panel.tests), [plan.tests](site/src/rules/plan.tests), [planner.tests](site/src/state/planner.tests) |
 | That no letter is wider in the browser than in that table, as an entry, a habit, a label or a title | [test/letter_widths.mjs](test/letter_widths.mjs) |
 | That entries read back from their lines, with the right breaks, hyphens and indents | [entry_lists.tests](site/src/drawing/entry_lists.tests), on generated lists |
 | That a block's drawing stays inside it, and its rulings | [blocks.tests](site/src/drawing/blocks.tests) |
@@ -112,7 +116,7 @@ Nothing has been tried on a real printer.
 
 ## Where the spec was silent
 
-- A book covers from one day to three years (1,096 days), within the years 1900 to 2999. Its words are English, and its clock has 24 hours.
+- A book covers from one day to three years (1,096 days), within the years 1900 to 2999. Its words are English, and its clock has 24 hours, though the form's time fields follow the browser's.
 - A straddling week follows the month that has most of its days, unless you choose the month it starts or ends in. It gets both months' thumb tabs.
 - In the first and last weeks, days outside the range are left undated.
 - A weekly layout takes no small calendar or entry list, since they'd print its dates again.
@@ -120,6 +124,10 @@ Nothing has been tried on a real printer.
 - A notes page goes in wherever a two-page layout would otherwise start on the right, and up to three more end the book. The cover is page 1.
 - A week has the number of the ISO week that holds most of its days.
 - An entry on the 31st, or on 29 February, goes on the last day of a month that's too short.
+- Only an entry that's on a ruler shades it, so one from 06:00 to 08:00 stays in the list and leaves a ruler from 7 unshaded. An entry that's only counted in its row is still shaded.
+- If a short ruler's hours don't go evenly into its rows, its last row keeps the scale of the others. A row's dotted half-hour line is left out where it would run through an entry.
+- "Every week" starts with no weekday ticked. A file is refused if an entry has a date that its form has no field for, such as a last date for "Just once".
+- The print dialog's button closes the dialog and opens the book, in place of the designer or all the pages. Habits that are counted aren't entries, so they give no warning.
 - The book's first month has the top thumb tab, and so has every twelfth after it.
 - Notices cover no control for turning pages. They show in the top bar, or over the totals if a save fails. In a narrow window they're at its foot, and the page controls move up far enough to clear two.
 
@@ -134,3 +142,4 @@ The page uses Stet's look, icons, tabs, dialogs, toasts, tooltips, shortcuts, up
 - extra/panes, because the tools need only one width, and the book scales to fill the rest.
 - `dialog.confirm`, because its question has no room for a download button. The page asks in an AlertDialog.
 - Menus and comboboxes, because every list of choices is short and plain enough for a select.
+- MultiSelect for the weekdays, because seven checkboxes show them all at once, with nothing to search.
