@@ -140,6 +140,9 @@ pub fn Entry.falls_on(self, day: Day) -> Bool {
 
 // A day lists its entries by this, so the untimed ones come first.
 pub fn Entry.rank(self) -> Int {
+  // Nothing but its start decides, so two entries that start together tie.
+  claim result == (@times?.start else -1)
+
   if @times is some(times) { times.start } else { -1 }
 }
 
