@@ -18,7 +18,8 @@ async function enterTimetable(tab) {
   await chooseDates(tab, "2027-01-01", "2029-12-31");
   for (const label of ["Daily pages", "Layouts", "Columns", "Entries"]) await click(tab, label);
   const lesson = { Repeats: "Every week", "Start time": "16:30", "End time": "17:15" };
-  await addEntry(tab, { Name: "Swimming", ...lesson, Breaks: "Skips breaks" }, ["Monday", "Friday"]);
+  const swimming = { Name: "Swimming", ...lesson, Breaks: "Skips breaks" };
+  await addEntry(tab, swimming, ["Monday", "Friday"]);
   for (const Name of ["Choir", "Chess"]) {
     await addEntry(tab, { Name, ...lesson, "First date": "2029-01-01" }, ["Friday"]);
   }
@@ -38,7 +39,8 @@ await withSite(async (openTab) => {
   await enterTimetable(tab);
 
   // The three years have 157 Mondays and 157 Fridays, and the summer takes eight of each.
-  assert.equal(await tab.run(() => document.querySelectorAll(".times")[4].textContent), "298 times");
+  const times = await tab.run(() => document.querySelectorAll(".times")[4].textContent);
+  assert.equal(times, "298 times");
 
   await tab.run(() => { window.print = () => { window.hasAskedToPrint = true; }; });
   await click(tab, "Print…");
