@@ -15,7 +15,7 @@ It's written in Stet, whose pages are experimental, and has been tried only in C
 - **Book** has the dates, the first weekday, the page size and the look. The book lies open beside it. Click a page reference to follow it, or see all the pages at once.
 - **Layouts** starts each layout from a template. Add notes, hour rulers, habit grids, small calendars and entry lists, and drag them into place. An arrow key moves a block to the next place that takes it, which may be across the fold or in exchange with a neighbor. Shift and an arrow resizes it, and Delete removes it.
 - **Entries** are things like the last Friday of each month, a birthday, a week's camp, or a lesson at 16:30 in term time.
-- **Print** gives the pages in order, which in a PDF has working links, or two to a side for folding into booklets.
+- **Print** gives the pages in order, which in a PDF has working links, or two to a side for folding into booklets. It takes the whole book, or the pages that you choose.
 
 Ctrl+Z undoes a change, and Ctrl+Shift+Z redoes it. What you type in one visit to a field is one change.
 
@@ -56,7 +56,22 @@ The form's preview, each entry's count of times, turning to its first week and t
 
 **Refusals.** The form refuses, and says why: an end with no start, an end that isn't after the start, a last date before the first, and no weekday. A file with such an entry, or with a break that skips breaks, is refused. Designs from before these rules open, and print as they did.
 
-**Before printing.** The print dialog says how many pages have entries that are only counted, as in "+2 more", and has a button that turns to the first. With none, it says nothing. It never stops you printing, and opens without waiting for the count.
+**Before printing.** The print dialog says how many of the chosen pages have entries that are only counted, as in "+2 more", and has a button that turns to the first of those. With none, it says nothing. It never stops you printing, and opens without waiting for the count.
+
+## Printing some of the pages
+
+"From page" and "To page" in the print dialog take the book's own page numbers, and both ends are included. Each time that the dialog opens, they cover the whole book.
+
+- **Every page that you choose is printed once, and looks just as it does in the whole book,** with its number, its references and its tabs.
+- **Both formats take your choice.** "Pages in order" is for printing on both sides. "Folded booklets" makes the pages into booklets of their own, which read straight through once they're folded.
+- **Left pages stay on the left.** If the first page is an even one, a blank page goes before it, in both formats, so that two-page layouts still face each other. Booklets also end with up to three blank pages, to fill their sheets. The dialog says so.
+- **The dialog's count of sheets is the paper that you'll use,** blank pages included. Its heading counts the pages that you chose, and its folding instructions go by them too.
+- **A reference is a link only if its page is in the PDF.** Otherwise it's printed as usual. Booklets have no links.
+- **The dialog says why it won't print** while a field is blank, isn't a whole number or isn't a page of the book, or the last page comes before the first. The two may be the same.
+
+Your choice is for that one printing. It isn't saved, it isn't a step for Undo, and the browser's own Print command gives the whole book.
+
+If the design changes while the dialog is open, "To page" follows the end of the book, unless you've typed in it. If it changes just after you press Print, nothing is printed, and the page says so.
 
 ## How entries are printed
 
