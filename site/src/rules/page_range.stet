@@ -36,3 +36,6 @@ fn page_typed(text: Str, end: End, page_count: Size) -> Size {
   if number < 1 or number > page_count { fail PageProblem.outside(end) }
   number
 }
+
+pub fn PageRange.has(self, page: Int) -> Bool { @first <= page <= @last }
+pub fn PageRange.length(self) -> Size { @last - @first + 1 }
