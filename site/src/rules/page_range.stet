@@ -27,6 +27,11 @@ pub fn PageRange.typed(from: Str, to: Str, page_count: Size) -> PageRange {
   PageRange { first, last }
 }
 
+pub fn problem_with(from: Str, to: Str, page_count: Size) -> PageProblem? {
+  _ = PageRange.typed(from, to, page_count) catch found { return found }
+  none
+}
+
 fn page_typed(text: Str, end: End, page_count: Size) -> Size {
   if text.trim().is_empty() { fail PageProblem.blank(end) }
   number = text.trim().parse_int() catch reason {

@@ -4,7 +4,9 @@ import widgets/dialog { Dialog }
 import widgets/toasts
 import ../drawing/pages { is_crowded }
 import ../drawing/scene { Scene }
-import ../rules/booklet { pages_per_booklet, sheets_per_booklet }
+import ../rules/booklet { sheets_per_booklet }
+import ../rules/imposition { blanks_after, sheets_folded, sheets_in_order, starts_blank }
+import ../rules/page_range { End, PageRange }
 import ../state/planner
 import ../state/reading
 import ./sheet { Sheet }
@@ -17,21 +19,31 @@ var is_asking = false
 // A book can have thousands of pages, so they're drawn only while it's being printed.
 var is_printing = false
 
-pub fn ask() { @is_asking = true }
+// The pages that were chosen in the dialog, until their printing is over.
+var chosen: PageRange? = none
 
-action print() {
+fn end_printing() { (@is_printing, @chosen) = (false, none) }
+
+pub fn ask() {
+  @is_asking = true
+
+  // A browser that ignored the last request to print never said that the printing was over.
+  if not print.running { end_printing() }
+}
+
+action print(pages: PageRange) {
   skip if running
 
   // Drawing a thick book holds the page up for seconds, so the notice gets time to show first.
   @is_asking = false
-  toasts.show("Laying out {reading.page_count} pages…")
+  toasts.show("Laying out {pages.length().with_noun("page", "pages")}…")
   await sleep(300ms)
-  @is_printing = true
+  (@is_printing, @chosen) = (true, pages)
   await next_draw()
   Window.print()
 }
 
-// The browser's own Print command gets the whole book too.
+// The browser's own Print command finds no pages chosen, and gets the whole book.
 task notice_printing {
   loop {
     await Window.wait_for(["beforeprint"])
@@ -42,7 +54,7 @@ task notice_printing {
 task notice_printed {
   loop {
     await Window.wait_for(["afterprint"])
-    @is_printing = false
+    end_printing()
   }
 }
 
@@ -51,12 +63,35 @@ pub view PrintButton(on.turn: Int) {
   if @is_asking { <PrintDialog on.turn={on.turn(value)}/> }
 }
 
+fn sheets_text(count: Size?) -> Text {
+  count.map(it => it.with_noun("sheet", "sheets")) else "Sheets"
+}
+
 view PrintDialog(on.turn: Int) {
+  var from = "1"
+
+  // Until it's typed in, "To page" follows the end of the book, which another tab may move.
+  var typed_to: Text? = none
+  live to = @typed_to else "{reading.page_count}"
+
+  live pages: PageRange? = some(PageRange.typed(@from, @to, reading.page_count)) catch _ { none }
+  live problem = page_range.problem_with(@from, @to, reading.page_count)
   live paper = planner.current.paper
 
   <Dialog aria-label="Print your planner" on.close={@is_asking = false}>
-    <form on.submit={print()}>
-      <h2>"Print {reading.page_count} pages"</h2>
+    <form on.submit={if @pages is some(pages) { print(pages) }}>
+      <h2>
+        "Print {@pages.map(it => it.length().with_noun("page", "pages")) else "your planner"}"
+      </h2>
+      <div class="pair">
+        <label>{End.from.label} <input inputmode="numeric" value={edit @from}/></label>
+        <label>
+          {End.to.label} <input inputmode="numeric" value={@to} on.input={@typed_to = value}/>
+        </label>
+      </div>
+      if @problem is some(problem) {
+        <p class="alert warning" role="alert">{problem.advice(reading.page_count)}</p>
+      }
       <CrowdedPages
         on.turn={
           on.turn(value)
@@ -64,15 +99,15 @@ view PrintDialog(on.turn: Int) {
         }
       />
       <Choice choice={:pages} title="Pages in order">
-        "{(reading.page_count / 2).with_noun("sheet", "sheets")} of {@paper.title}. For a ring binder, a print shop, or a PDF whose page references are links."
+        "{sheets_text(@pages.map(sheets_in_order))} of {@paper.title}. For a ring binder, a print shop, or a PDF whose page references are links."
       </Choice>
       <Choice choice={:booklets} title="Folded booklets">
-        "{(reading.page_count / 4).with_noun("sheet", "sheets")} of {@paper.sheet}, two pages to a side, in the order for folding and stitching."
+        "{sheets_text(@pages.map(sheets_folded))} of {@paper.sheet}, two pages to a side, in the order for folding and stitching."
       </Choice>
-      <Instructions/>
+      <Instructions pages={@pages}/>
       <footer>
         <button type="button" on.click={@is_asking = false}>"Cancel"</button>
-        <button class="primary">"Print or save as PDF"</button>
+        <button class="primary" disabled={@pages is none}>"Print or save as PDF"</button>
       </footer>
     </form>
   </Dialog>
@@ -116,6 +151,7 @@ view Choice(choice: Format, title: Str, children: view()) {
       type="radio"
       name="format"
       aria-label={title}
+      autofocus={@format == choice}
       checked={@format == choice}
       on.change={@format = choice}
     />
@@ -123,42 +159,75 @@ view Choice(choice: Format, title: Str, children: view()) {
   </label>
 }
 
-view Instructions() {
-  live booklets = reading.page_count.ceil_div(pages_per_booklet)
-
+view Instructions(pages: PageRange?) {
   <ol>
     <li>"Print at actual size, with no margins, headers or footers."</li>
     match @format {
       :pages => <li>"Print on both sides, and flip on the long edge."</li>
       :booklets => {
         <li>"Print on both sides, and flip on the short edge."</li>
-        if @booklets == 1 {
-          <li>"Fold the stack in half, with page 1 outside."</li>
-        } else {
-          <li>
-            "Take the sheets {sheets_per_booklet} at a time, and fold each stack with its lowest page outside. That makes {@booklets} booklets to bind together."
-          </li>
-        }
+        if pages is some(it) { <li>{how_to_fold(it)}</li> }
       }
     }
   </ol>
+  if pages is some(it) { <Blanks pages={it}/> }
 }
 
+fn how_to_fold(pages: PageRange) -> Text {
+  booklets = sheets_folded(pages).ceil_div(sheets_per_booklet)
+  front = if starts_blank(pages) {
+    "the blank that backs page {pages.first}"
+  } else {
+    "page {pages.first}"
+  }
+
+  if booklets == 1 { return "Fold the stack in half, with {front} outside." }
+  exception = if starts_blank(pages) { ", but the first with {front} outside" } else { "" }
+  "Take the sheets {sheets_per_booklet} at a time, and fold each stack with its lowest page outside{exception}. That makes {booklets} booklets to bind together."
+}
+
+view Blanks(pages: PageRange) {
+  live at_end = if @format == :booklets { blanks_after(pages) } else { 0 }
+
+  if not starts_blank(pages) and @at_end == 0 { return }
+  <p class="blanks muted">
+    if starts_blank(pages) {
+      "A blank page goes first, to keep page {pages.first} on the left. "
+    }
+    if @at_end > 0 {
+      "{@at_end.with_noun("blank page goes", "blank pages go")} last, to fill the sheets."
+    }
+  </p>
+}
+
+fn anchor_of(number: Int) -> HtmlName { "page-{number}" }
+
 pub view Printout() {
+  live pages = @chosen else PageRange { first: 1, last: reading.page_count }
+
   if not @is_printing { return }
   <div class="printout as-{@format.name}">
     match @format {
-      :pages => for number in 1..=reading.page_count {
-        <div class="printed-side" id="page-{number}">
-          <Sheet plan={planner.current} book={planner.book} number={number}/>
+      :pages => for i, page in imposition.in_order(@pages) key i {
+        <div class="printed-side" id={page.map(anchor_of)}>
+          <PrintedPage page={page} has_links={true}/>
         </div>
       }
-      :booklets => for side in booklet.sides(reading.page_count) key side.left {
+      :booklets => for i, side in imposition.folded(@pages) key i {
         <div class="printed-side">
-          <Sheet plan={planner.current} book={planner.book} number={side.left} has_links={false}/>
-          <Sheet plan={planner.current} book={planner.book} number={side.right} has_links={false}/>
+          <PrintedPage page={side.left} has_links={false}/>
+          <PrintedPage page={side.right} has_links={false}/>
         </div>
       }
     }
   </div>
+}
+
+// A blank still takes up its half of a booklet's side.
+view PrintedPage(page: Int?, has_links: Bool) {
+  if page is some(number) {
+    <Sheet plan={planner.current} book={planner.book} number={number} has_links={has_links}/>
+  } else {
+    <div class="blank-page"></div>
+  }
 }

@@ -112,3 +112,156 @@ test "a crowded row counts as a crowded list does, and the button goes to the fi
   tab.click("Turn to page 379")
   expect tab.texts(css(".text-entry")) == ["Bins", "Rent", "09:00 Vet", "+2 more", "17:00 Piano"]
 }
+
+// Opens the dialog on a new planner for 2027, which has 136 pages, and chooses some of them.
+fn choosing(from: Str, to: Str, format: Str = "Pages in order") -> BrowserTab {
+  tab = open_tab("/")
+  tab.click("Print…")
+  choose(tab, from, to)
+  tab.click(role(:radio, format))
+  tab
+}
+
+fn choose(tab: BrowserTab, from: Str, to: Str) {
+  tab.type("From page", from)
+  tab.type("To page", to)
+}
+
+fn choice_in(tab: BrowserTab) -> (Text, Text) { (tab.value("From page"), tab.value("To page")) }
+
+// The dialog's heading, and its two counts of sheets.
+fn counts_in(tab: BrowserTab) -> List<Text> {
+  sheets = tab.texts(css(".choice small")).map(it => Text(it.cut('.').0.cut(',').0))
+  tab.texts(css("dialog h2")) + sheets
+}
+
+fn folding_in(tab: BrowserTab) -> Text { tab.texts(css("dialog li"))[2] }
+
+fn press_print(tab: BrowserTab) {
+  tab.click("Print or save as PDF")
+  wait(1s)
+  tab.set_printing(true)
+}
+
+fn folios_printed(tab: BrowserTab) -> Text { tab.texts(css(".printout .text-folio")).join(" ") }
+
+test "the dialog opens on the whole book, with the focus on the format" {
+  tab = open_tab("/")
+  tab.click("Print…")
+  expect choice_in(tab) == ("1", "136") and tab.is_focused(role(:radio, "Pages in order"))
+  expect counts_in(tab) == ["Print 136 pages", "68 sheets of A5", "34 sheets of A4"]
+}
+
+test "the chosen pages are printed in order, with their own numbers" {
+  tab = choosing("89", "100")
+  expect counts_in(tab) == ["Print 12 pages", "6 sheets of A5", "3 sheets of A4"]
+  press_print(tab)
+  expect folios_printed(tab) == "89 90 91 92 93 94 95 96 97 98 99 100"
+  expect tab.count(css(".printed-side")) == 12
+}
+
+test "the chosen pages make a booklet of their own" {
+  tab = choosing("89", "100", format: "Folded booklets")
+  expect folding_in(tab) == "Fold the stack in half, with page 89 outside."
+  expect tab.count(css(".blanks")) == 0
+  press_print(tab)
+  expect folios_printed(tab) == "100 89 90 99 98 91 92 97 96 93 94 95"
+}
+
+test "five sheets of chosen pages make two booklets" {
+  tab = choosing("89", "108", format: "Folded booklets")
+  expect counts_in(tab) == ["Print 20 pages", "10 sheets of A5", "5 sheets of A4"]
+  expect folding_in(tab)
+    == "Take the sheets 4 at a time, and fold each stack with its lowest page outside. That makes 2 booklets to bind together."
+  press_print(tab)
+  expect folios_printed(tab).starts_with("104 89 ")
+  expect folios_printed(tab).ends_with(" 108 105 106 107")
+}
+
+test "a first page that lies on the left gets a blank before it, which the sheets count" {
+  tab = choosing("90", "93")
+  expect counts_in(tab) == ["Print 4 pages", "3 sheets of A5", "2 sheets of A4"]
+  expect tab.texts(css(".blanks")) == ["A blank page goes first, to keep page 90 on the left."]
+  press_print(tab)
+  expect folios_printed(tab) == "90 91 92 93" and tab.count(css(".printed-side")) == 5
+  expect tab.count(css(".printed-side:first-child .sheet")) == 0
+}
+
+test "the folding instructions allow for the blanks" {
+  tab = choosing("90", "93", format: "Folded booklets")
+  expect folding_in(tab) == "Fold the stack in half, with the blank that backs page 90 outside."
+  expect tab.texts(css(".blanks")) == [
+    "A blank page goes first, to keep page 90 on the left. 3 blank pages go last, to fill the sheets.",
+  ]
+
+  // Sixteen pages would be one booklet, but for the blank.
+  tab.type("To page", "105")
+  expect folding_in(tab)
+    == "Take the sheets 4 at a time, and fold each stack with its lowest page outside, but the first with the blank that backs page 90 outside. That makes 2 booklets to bind together."
+  tab.type("From page", "91")
+  expect tab.texts(css(".blanks")) == ["1 blank page goes last, to fill the sheets."]
+}
+
+test "the dialog says what's wrong with a choice, and won't print until it's mended" {
+  tab = open_tab("/")
+  tab.click("Print…")
+  for (from, to, why) in [
+    ("0", "16", "“From page” has to be a page of the book, from 1 to 136."),
+    ("1", "137", "“To page” has to be a page of the book, from 1 to 136."),
+    ("17", "16", "The last page can't come before the first."),
+    ("1.5", "16", "“From page” has to be a whole number."),
+    ("1", "", "Fill in “To page”."),
+  ] {
+    choose(tab, from, to)
+    tab.press("enter")
+    wait(1s)
+    expect tab.texts(css("dialog [role=alert]")) == [why] and choice_in(tab) == (from, to)
+    expect counts_in(tab) == ["Print your planner", "Sheets of A5", "Sheets of A4"]
+    expect tab.is_disabled("Print or save as PDF") and tab.count(css(".printout")) == 0
+  }
+
+  choose(tab, "1", "1")
+  expect counts_in(tab) == ["Print 1 page", "1 sheet of A5", "1 sheet of A4"]
+  expect tab.count(css("dialog [role=alert]")) == 0 and not tab.is_disabled("Print or save as PDF")
+  choose(tab, "133", "136")
+  press_print(tab)
+  expect folios_printed(tab) == "133 134 135 136"
+}
+
+test "a choice is for one printing, and is neither saved nor a step for Undo" {
+  set_time_limit(2m)
+  tab = open_tab("/")
+  tab.click("2028")
+  tab.click("2027")
+  saved = tab.stored(:unsent, "plan")
+  tab.click("Print…")
+  choose(tab, "89", "100")
+  press_print(tab)
+  expect tab.count(css(".printed-side")) == 12
+  tab.set_printing(false)
+  expect saved is not none and tab.stored(:unsent, "plan") == saved
+
+  // This is the browser's own Print command.
+  tab.set_printing(true)
+  expect tab.count(css(".printed-side")) == 136
+  tab.set_printing(false)
+
+  for _ in 0..2 {
+    tab.click("Print…")
+    expect choice_in(tab) == ("1", "136")
+    choose(tab, "89", "100")
+    tab.click("Cancel")
+  }
+
+  tab.click("Undo")
+  expect tab.value("First day") == "2028-01-01"
+}
+
+test "the browser's own Print command ignores a choice that's still in the dialog" {
+  tab = open_tab("/")
+  tab.click("3 months")
+  tab.click("Print…")
+  choose(tab, "5", "8")
+  tab.set_printing(true)
+  expect tab.count(css(".printed-side")) == 40
+}
