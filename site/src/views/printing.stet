@@ -226,7 +226,13 @@ pub view Printout() {
 // A blank still takes up its half of a booklet's side.
 view PrintedPage(page: Int?, has_links: Bool) {
   if page is some(number) {
-    <Sheet plan={planner.current} book={planner.book} number={number} has_links={has_links}/>
+    <Sheet
+      plan={planner.current}
+      book={planner.book}
+      number={number}
+      has_links={has_links}
+      within={@chosen}
+    />
   } else {
     <div class="blank-page"></div>
   }

@@ -160,6 +160,14 @@ test "the chosen pages are printed in order, with their own numbers" {
   expect tab.count(css(".printed-side")) == 12
 }
 
+test "a reference is a link only if its page is printed, and is there either way" {
+  tab = choosing("89", "100")
+  press_print(tab)
+  expect tab.texts(css("#page-90 a")) == ["p. 92", "p. 94", "p. 96", "p. 98", "p. 100"]
+  expect tab.attribute(css("#page-90 a", text: "p. 100"), "href") == "#page-100"
+  expect tab.texts(css("#page-90 .sheet > .text-reference")) == ["August p. 80", "October p. 102"]
+}
+
 test "the chosen pages make a booklet of their own" {
   tab = choosing("89", "100", format: "Folded booklets")
   expect folding_in(tab) == "Fold the stack in half, with page 89 outside."

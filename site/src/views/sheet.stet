@@ -3,10 +3,19 @@ import ../drawing/pages { draw_page }
 import ../drawing/scene { Scene }
 import ../drawing/sketch { Label, Pen }
 import ../rules/book { Book, is_left_page }
+import ../rules/page_range { PageRange }
 import ../rules/plan { Plan }
 
-// Page references are links, which also work in a PDF, unless the page is only a thumbnail.
-pub view Sheet(plan: Plan, book: Book, number: Int, has_links: Bool = true, on.follow: Int) {
+// Page references are links, which also work in a PDF, unless the page is only a thumbnail. Where
+// just some pages are printed, those are `within`, and a reference to any other is plain text.
+pub view Sheet(
+  plan: Plan,
+  book: Book,
+  number: Int,
+  has_links: Bool = true,
+  within: PageRange? = none,
+  on.follow: Int,
+) {
   live paper = plan.paper
   live drawn = draw_page(Scene { plan, book, number })
 
@@ -29,7 +38,7 @@ pub view Sheet(plan: Plan, book: Book, number: Int, has_links: Bool = true, on.f
     }
     for pen in Pen.all { <path class="pen-{pen.name}" d={@drawn.path(pen)}/> }
     for i, label in @drawn.labels key i {
-      if has_links and label.link is some(target) {
+      if has_links and label.link is some(target) and (within?.has(target) else true) {
         <a href="#page-{target}" on.click.prevent={on.follow(target)}><Lettering label={label}/></a>
       } else {
         <Lettering label={label}/>
