@@ -93,6 +93,7 @@ view PrintDialog(on.turn: Int) {
         <p class="alert warning" role="alert">{problem.advice(reading.page_count)}</p>
       }
       <CrowdedPages
+        pages={@pages}
         on.turn={
           on.turn(value)
           @is_asking = false
@@ -114,8 +115,10 @@ view PrintDialog(on.turn: Int) {
 }
 
 // The pages are gone through once the dialog is open, a few at a time, so that it never waits.
-view CrowdedPages(on.turn: Int) {
+// That's done for the whole book, so a new choice of pages needs no new count.
+view CrowdedPages(pages: PageRange?, on.turn: Int) {
   var crowded: List<Int> = []
+  live printed = @crowded.filter(number => pages?.has(number) else false)
 
   task find_them {
     restart on planner.current
@@ -135,11 +138,11 @@ view CrowdedPages(on.turn: Int) {
     @crowded = found
   }
 
-  first = @crowded.first() else return
+  first = @printed.first() else return
 
   <div class="alert warning crowded" role="status">
     <p>
-      "{@crowded.size.with_noun("page has", "pages have")} entries that are only counted, as in “+2 more”."
+      "{@printed.size.with_noun("page has", "pages have")} entries that are only counted, as in “+2 more”."
     </p>
     <button type="button" class="small" on.click={on.turn(first)}>"Turn to page {first}"</button>
   </div>

@@ -273,3 +273,24 @@ test "the browser's own Print command ignores a choice that's still in the dialo
   tab.set_printing(true)
   expect tab.count(css(".printed-side")) == 40
 }
+
+test "the warning counts only the chosen pages, and turns to the first of those" {
+  var design = Plan { ..planner_with([]), weekly: templates(:weekly)[1].layout }
+  for day in ["2027-03-03", "2027-09-09"] {
+    for title in ["Vet", "Bank", "Tax"] { design.put_entry(none, once(title, day, at: "09:00")) }
+  }
+
+  tab = asked_to_print(design)
+  expect tab.texts(css(".crowded > *"))
+    == ["2 pages have entries that are only counted, as in “+2 more”.", "Turn to page 28"]
+  for (from, to, warnings) in [("101", "136", 0), ("29", "94", 0), ("28", "28", 1), ("1", "", 0)] {
+    choose(tab, from, to)
+    expect tab.count(css(".crowded")) == warnings
+  }
+
+  choose(tab, "89", "100")
+  expect tab.texts(css(".crowded > *"))
+    == ["1 page has entries that are only counted, as in “+2 more”.", "Turn to page 95"]
+  tab.click("Turn to page 95")
+  expect tab.texts(css(".opening .text-folio")) == ["94", "95"]
+}
