@@ -37,7 +37,15 @@ action print(pages: PageRange) {
   // Drawing a thick book holds the page up for seconds, so the notice gets time to show first.
   @is_asking = false
   toasts.show("Laying out {pages.length().with_noun("page", "pages")}…")
+  counted = copy planner.current
   await sleep(300ms)
+
+  // In another design, these numbers could mean other pages, and other paper.
+  if planner.current != counted {
+    toasts.show("The design has just changed, so nothing was printed.", kind: :warning)
+    return
+  }
+
   (@is_printing, @chosen) = (true, pages)
   await next_draw()
   Window.print()
@@ -206,20 +214,25 @@ view Blanks(pages: PageRange) {
 fn anchor_of(number: Int) -> HtmlName { "page-{number}" }
 
 pub view Printout() {
-  live pages = @chosen else PageRange { first: 1, last: reading.page_count }
+  // A choice lapses if the book no longer has its pages.
+  live pages = if @chosen is some(it) and it.last <= reading.page_count {
+    it
+  } else {
+    PageRange { first: 1, last: reading.page_count }
+  }
 
   if not @is_printing { return }
   <div class="printout as-{@format.name}">
     match @format {
       :pages => for i, page in imposition.in_order(@pages) key i {
         <div class="printed-side" id={page.map(anchor_of)}>
-          <PrintedPage page={page} has_links={true}/>
+          <PrintedPage page={page} links_within={@pages}/>
         </div>
       }
       :booklets => for i, side in imposition.folded(@pages) key i {
         <div class="printed-side">
-          <PrintedPage page={side.left} has_links={false}/>
-          <PrintedPage page={side.right} has_links={false}/>
+          <PrintedPage page={side.left}/>
+          <PrintedPage page={side.right}/>
         </div>
       }
     }
@@ -227,14 +240,14 @@ pub view Printout() {
 }
 
 // A blank still takes up its half of a booklet's side.
-view PrintedPage(page: Int?, has_links: Bool) {
+view PrintedPage(page: Int?, links_within: PageRange? = none) {
   if page is some(number) {
     <Sheet
       plan={planner.current}
       book={planner.book}
       number={number}
-      has_links={has_links}
-      within={@chosen}
+      has_links={links_within is not none}
+      within={links_within}
     />
   } else {
     <div class="blank-page"></div>

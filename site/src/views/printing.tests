@@ -1,7 +1,7 @@
 import json
 import test_tabs { BrowserTab, css, open_tab, role, wait }
 import ../rules/plan { Plan }
-import ../rules/samples { busy_day, once, planner_with }
+import ../rules/samples { busy_day, once, planner_with, range }
 import ../rules/templates { templates }
 
 with test_tabs
@@ -293,4 +293,49 @@ test "the warning counts only the chosen pages, and turns to the first of those"
     == ["1 page has entries that are only counted, as in “+2 more”.", "Turn to page 95"]
   tab.click("Turn to page 95")
   expect tab.texts(css(".opening .text-folio")) == ["94", "95"]
+}
+
+// This book has 12 pages.
+const fortnight = Plan { ..planner_with([]), range: range("2027-05-24", "2027-06-06") }
+
+fn change_in_another_tab(tab: BrowserTab, design: Plan) {
+  tab.store(:unsent, "plan", json.encode(design))
+}
+
+test "when another tab changes the book, “To page” follows it until it's typed in" {
+  tab = asked_to_print(fortnight)
+  expect choice_in(tab) == ("1", "12")
+  change_in_another_tab(tab, planner_with([]))
+  expect choice_in(tab) == ("1", "136")
+  tab.type("To page", "100")
+  change_in_another_tab(tab, fortnight)
+  expect choice_in(tab) == ("1", "100") and tab.is_disabled("Print or save as PDF")
+  expect tab.texts(css("dialog [role=alert]"))
+    == ["“To page” has to be a page of the book, from 1 to 12."]
+}
+
+test "nothing is printed if the design changes just after Print is pressed" {
+  tab = choosing("5", "8")
+  tab.click("Print or save as PDF")
+  change_in_another_tab(tab, fortnight)
+  wait(1s)
+  expect tab.is_visible("The design has just changed, so nothing was printed.")
+  expect tab.count(css(".printout")) == 0
+}
+
+test "a choice whose printing never began lapses, when its pages go or the dialog opens" {
+  tab = asked_to_print(Plan { ..fortnight, has_days: true })
+  choose(tab, "13", "16")
+  tab.click("Print or save as PDF")
+  wait(1s)
+  expect tab.count(css(".printed-side")) == 4
+  if each(true, false) {
+    change_in_another_tab(tab, fortnight)
+    expect tab.count(css(".printed-side .sheet")) == 12
+  } else {
+    tab.click("Print…")
+    tab.click("Cancel")
+    tab.set_printing(true)
+    expect tab.count(css(".printed-side .sheet")) == 28
+  }
 }
