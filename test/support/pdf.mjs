@@ -12,6 +12,9 @@ const hex = (digits) => parseInt(digits, 16);
 
 function streamOf(object) {
   const packed = object.slice(object.indexOf("stream\n") + 7, object.lastIndexOf("\nendstream"));
+
+  // A blank side has too little on it to be compressed.
+  if (!object.includes("/FlateDecode")) return packed;
   return inflateSync(Buffer.from(packed, "latin1")).toString("latin1");
 }
 

@@ -29,11 +29,20 @@ export async function chooseDates(tab, first, last) {
 }
 
 // A headless browser has no print dialog, so this waits for the page to ask for one.
-export async function printAs(tab, format) {
-  await tab.run(() => { window.print = () => { window.hasAskedToPrint = true; }; });
-  for (const label of ["Print…", format, "Print or save as PDF"]) await click(tab, label);
+export async function confirmPrinting(tab) {
+  await tab.run(() => {
+    window.hasAskedToPrint = false;
+    window.print = () => { window.hasAskedToPrint = true; };
+  });
+
+  await click(tab, "Print or save as PDF");
   await tab.waitUntil(() => window.hasAskedToPrint);
   return readPdf(await tab.printToPdf());
+}
+
+export async function printAs(tab, format) {
+  for (const label of ["Print…", format]) await click(tab, label);
+  return confirmPrinting(tab);
 }
 
 // The page numbers on a side of paper, from left to right. Nothing else at its foot is all digits.
