@@ -9,5 +9,6 @@
 .choice span { display: grid; gap: 0.15rem; }
 .choice small, ol { color: var(--muted-foreground); }
 ol { min-height: 6.5em; margin: 0; }
+p.alert, .blanks { margin: 0; }
 .crowded { display: flex; flex-wrap: wrap; gap: 0.5rem; align-items: center; }
 .crowded p { flex: 1 1 12rem; margin: 0; }

@@ -187,14 +187,14 @@ view Instructions(pages: PageRange?) {
 fn how_to_fold(pages: PageRange) -> Text {
   booklets = sheets_folded(pages).ceil_div(sheets_per_booklet)
   front = if starts_blank(pages) {
-    "the blank that backs page {pages.first}"
+    "the blank before page {pages.first}"
   } else {
     "page {pages.first}"
   }
 
   if booklets == 1 { return "Fold the stack in half, with {front} outside." }
-  exception = if starts_blank(pages) { ", but the first with {front} outside" } else { "" }
-  "Take the sheets {sheets_per_booklet} at a time, and fold each stack with its lowest page outside{exception}. That makes {booklets} booklets to bind together."
+  exception = if starts_blank(pages) { " In the first, that's {front}." } else { "" }
+  "Take the sheets {sheets_per_booklet} at a time, and fold each stack with its lowest page outside.{exception} That makes {booklets} booklets to bind together."
 }
 
 view Blanks(pages: PageRange) {

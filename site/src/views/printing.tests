@@ -197,7 +197,7 @@ test "a first page that lies on the left gets a blank before it, which the sheet
 
 test "the folding instructions allow for the blanks" {
   tab = choosing("90", "93", format: "Folded booklets")
-  expect folding_in(tab) == "Fold the stack in half, with the blank that backs page 90 outside."
+  expect folding_in(tab) == "Fold the stack in half, with the blank before page 90 outside."
   expect tab.texts(css(".blanks")) == [
     "A blank page goes first, to keep page 90 on the left. 3 blank pages go last, to fill the sheets.",
   ]
@@ -205,7 +205,7 @@ test "the folding instructions allow for the blanks" {
   // Sixteen pages would be one booklet, but for the blank.
   tab.type("To page", "105")
   expect folding_in(tab)
-    == "Take the sheets 4 at a time, and fold each stack with its lowest page outside, but the first with the blank that backs page 90 outside. That makes 2 booklets to bind together."
+    == "Take the sheets 4 at a time, and fold each stack with its lowest page outside. In the first, that's the blank before page 90. That makes 2 booklets to bind together."
   tab.type("From page", "91")
   expect tab.texts(css(".blanks")) == ["1 blank page goes last, to fill the sheets."]
 }
