@@ -21,6 +21,14 @@ pub fn PageProblem.advice(self, page_count: Int) -> Text {
 
 // Reads what was typed in the two fields.
 pub fn PageRange.typed(from: Str, to: Str, page_count: Size) -> PageRange {
+  claim succeeds
+    == (from.trim().to_int() is some(one)
+      and to.trim().to_int() is some(other)
+      and 1 <= one <= other <= page_count)
+  claim if succeeds {
+    from.trim().to_int() == result.first and to.trim().to_int() == result.last
+  }
+
   first = page_typed(from, :from, page_count)
   last = page_typed(to, :to, page_count)
   if last < first { fail PageProblem.backward }
