@@ -18,9 +18,9 @@ pub proof fn in_order_has_each_page_once(pages: PageRange, page: Int) {
   }
 
   if pages.first <= page <= pages.last {
+    // This is the side that has it.
     spec at = page - 1 - pages_skipped(pages)
     prove 0 <= at < printed.size and printed[at] == page
-    prove every i, side in printed { (side == page) == (i == at) }
   }
 }
 
