@@ -99,6 +99,8 @@ These are proved too:
 - A book has each month and week that touches its range, and each day if daily pages are chosen, and no others. Its weeks come in order, and so do its days.
 - Every page but the cover has its own number written on it.
 - A book's length is a multiple of four. The booklet order has each page exactly once, with the even ones on the left, and folded booklets read straight through. Printing in that order is only tested.
+- For any first and last page, both formats have each chosen page exactly once and no other, with even ones on the backs of sheets or on the left. The pages follow each other with no blank between, and the whole book gets no blanks. The counts of sheets are those that the sides fill, and no sheet is all blank. See [print_promises.stet](site/src/rules/print_promises.stet). That the dialog shows those counts, its folding instructions, and how the pages and their links reach the printer are only tested.
+- What's typed for the first and last page is accepted exactly when both are whole numbers, in order, and pages of the book, and then those are the pages chosen. The reason that's given for a refusal is only tested.
 - In all eight ways of repeating, an entry is on just the days that the standard calendar, its own dates and the breaks leave it. A day has just those entries: the untimed first, then the timed by start, with ties in your order. The days that are counted for an entry are the same ones. No day has both a break and an entry that skips breaks. Writing them on the monthly, weekly and daily pages is only tested.
 - Each of a day's entries is left in its list exactly when it starts within none of its rulers' hours. Otherwise each ruler that has that hour gives it just one row, the one that holds its start. See [entry_promises.stet](site/src/rules/entry_promises.stet). Which rulers a day has, where the rows are drawn, and the shades are only tested.
 - A run in a month's list stays inside the month, and spans no day that its entry isn't on. That the list has every run, whole and once, is only tested.
@@ -125,6 +127,8 @@ The rest is **only tested**:
 | That notices leave the page controls clear | [app.tests](site/src/app.tests) |
 | That a tab which missed a save erases nothing, and that a killed browser keeps the design | [planner.tests](site/src/state/planner.tests), [test/crash.mjs](test/crash.mjs) |
 | That a real PDF has the right paper, sides and margins, for each page size in both formats | [test/paper_sizes.mjs](test/paper_sizes.mjs) |
+| That chosen pages have the whole book's text in the same places, link only to each other, and take the sheets that the dialog says, in real PDFs | [test/chosen_pages.mjs](test/chosen_pages.mjs) |
+| That a choice of pages lasts for one printing, and that the warning goes by it | [printing.tests](site/src/views/printing.tests) |
 | The three rules and every link, in a real PDF of 2027 | [test/whole_year.mjs](test/whole_year.mjs) |
 
 Nothing has been tried on a real printer.
@@ -143,12 +147,14 @@ Nothing has been tried on a real printer.
 - If a short ruler's hours don't go evenly into its rows, its last row keeps the scale of the others. A row's dotted half-hour line is left out where it would run through an entry.
 - "Every week" starts with no weekday ticked. A file is refused if an entry has a date that its form has no field for, such as a last date for "Just once".
 - The print dialog's button closes the dialog and opens the book, in place of the designer or all the pages. Habits that are counted aren't entries, so they give no warning.
+- A choice of pages may begin or end in the middle of a two-page layout, and then just that half is printed. In order, an odd number of sides leaves the last sheet's back empty, with no blank page for it in the PDF.
+- The browser's own Print command uses the format that was last chosen in the dialog.
 - The book's first month has the top thumb tab, and so has every twelfth after it.
 - Notices cover no control for turning pages. They show in the top bar, or over the totals if a save fails. In a narrow window they're at its foot, and the page controls move up far enough to clear two.
 
 ## The code
 
-In site/src, rules/ has the dates, layouts, entries and page numbers. drawing/ turns a page into lines and text, as plain values in millimeters. state/ and views/ are the page itself.
+In site/src, rules/ has the dates, layouts, entries, page numbers and the order for printing. drawing/ turns a page into lines and text, as plain values in millimeters. state/ and views/ are the page itself.
 
 The page uses Stet's look, icons, tabs, dialogs, toasts, tooltips, shortcuts, uploads, sortable, zoomable and undo. It leaves out these parts:
 
