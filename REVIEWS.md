@@ -1,0 +1,37 @@
+# Reviews
+
+## 8 January 2027, at 5d7385f
+
+Two small bugs. None was found in the spec's three rules, in the days that entries fall on, or in printing chosen pages.
+
+### Bugs
+
+1. **A cover title with no spaces is cut short.**
+   - **Input:** in a new A5 planner, type this Japanese "Cover title", which has 37 of the field's 80 characters: `令和九年度東京都立青山高等学校二年三組山田太郎の学習計画と部活動の記録手帳`.
+   - **Right answer:** the whole title. README.md says that "the cover's title shrinks instead, to keep its words whole", and that its widths suit Japanese.
+   - **What it did:** the cover has `令和九年度東京都立青山高等学校二年三組山田太郎の学習計画…`, on one line of 2.8 mm type, with the rest of the title's space empty. The last nine characters are missing on the screen and in the printout, and the print dialog gives no warning. The cut begins at 30 characters. The Thai `สมุดวางแผนการเรียนประจำปีการศึกษาของฉัน` is cut too, and so is an 80-character German title that's joined by hyphens.
+2. **One visit to a date field can be several steps for Undo.**
+   - **Input:** in a new planner for 2027, click the month in "Last day". Type `06`, `15` and `2028`, with a pause of just over a second after each, and without leaving the field. Click Undo.
+   - **Right answer:** 31 December 2027. README.md says "What you type in one visit to a field is one change."
+   - **What it did:** Undo gave 15 June 2027, a half-typed date that halves the book. It took a second Undo to get back. Typing `11152028` at a key a second took four.
+
+### For the owner to decide
+
+Each of these was seen, and looks deliberate.
+
+- **A daily layout with no entry list leaves entries out, uncounted.** Turn on daily pages, and remove "Today" from the daily layout. The page for 1 January has no "New Year's Day", and the print dialog says nothing. The week and the month still have it. README.md says that no entry "goes missing uncounted". Should the dialog warn?
+- **Editing one entry in two tabs makes two entries, with no notice.** Open "Payday" in both, and save it as "Wages" in one and then as "Salary" in the other. The design has both, on the same 12 days.
+- **Ctrl+P in the print dialog drops the pages that were typed.** With 89 and 100 in the fields, it closes the dialog, and the browser offers all 136 pages. That is the browser's own Print command, but everywhere else Ctrl+P is the page's.
+- **A format outlasts Cancel.** Choose "Folded booklets" and cancel. The browser's own Print command then gives 68 sides in the order for folding, with no instructions.
+- **Names in scripts outside the table of widths are cut while there's room.** In a row of Columns that it shares with another entry, `שיעור פסנתר עם דנה` at 09:00 prints just its first word, on a line that's about a third empty. The dialog warns only of entries that are counted, not of those that are cut.
+
+### What was tried
+
+All of it was in the built site, in Chromium. There was no printer, no other browser, and no font for Japanese or Thai, so the first bug was read from the page's text.
+
+- **24 generated designs,** from 1900 to 2999, on all four papers, with random templates, first weekdays, repeats and breaks. Each entry's count matched a separate calendar, and each link went to the page that it names. A random choice of pages, in both formats, matched the whole book in real PDFs: its text, links, order, sheets and warning.
+- **Chromium's real print preview,** with the ticket's case 7. It offers 12 pages for 89 to 100, and keeps them when an option changes. After saving or cancelling, the browser's own Print command gives 136.
+- **Odd page numbers:** signs, zeros, spaces, `1e1`, `1,000`, full-width digits and a number of 23 digits.
+- **The largest book,** of 2,588 pages, with 390 entries. An edit took under half a second, the warning 1.4 s, and laying out the whole book 6 s.
+- **18 damaged or odd files,** such as one cut short, doubled, nested or missing a day. Storage that's blocked or full, two tabs, and Ctrl+Z in the entry form and the print dialog.
+- **The smallest blocks,** a calendar with one column before the fold, and names with emoji, markup and "+2 more" in them.
