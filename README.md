@@ -92,24 +92,31 @@ These three are **proved** for every range, first weekday and layout that a desi
 2. **A week that straddles two months is printed once, and both months point to its true page.** For each date in the range, its week starts on just one page, and the page where its month's calendar starts has that page's number written on it, as a link.
 3. **Two-page layouts always start on a left page,** which is an even one, and end on the page that faces it.
 
-Those proofs stop at the book's list of pages, and the day blocks' dates and week references that are written on each. Where they stand on the page, that a week's heading and footer repeat no date, and how pages get onto a screen or paper, are only tested. So is that a page is drawn without a panic, since the claims are about calls that return.
+It's only tested that each date and page number stands beside the right weekday or week, and that a week's heading and footer repeat no date.
+
+**Every proof here stops short of the browser.** It's only tested that the controls follow these rules, that a page is drawn without a crash, and that the screen and the printer get what was drawn.
 
 These are proved too:
 
-- A book has each month and week that touches its range, and each day if daily pages are chosen, and no others. Its weeks come in order, and so do its days.
-- Every page but the cover has its own number written on it.
-- A book's length is a multiple of four. The booklet order has each page exactly once, with the even ones on the left, and folded booklets read straight through. Printing in that order is only tested.
-- For any first and last page, both formats have each chosen page exactly once and no other, with even ones on the backs of sheets or on the left. The pages follow each other with no blank between, and the whole book gets no blanks. The counts of sheets are those that the sides fill, and no sheet is all blank. See [print_promises.stet](site/src/rules/print_promises.stet). That the dialog shows those counts, its folding instructions, and how the pages and their links reach the printer are only tested.
-- What's typed for the first and last page is accepted exactly when both are whole numbers, in order, and pages of the book, and then those are the pages chosen. The reason that's given for a refusal is only tested.
-- In all eight ways of repeating, an entry is on just the days that the standard calendar, its own dates and the breaks leave it. A day has just those entries: the untimed first, then the timed by start, with ties in your order. The days that are counted for an entry are the same ones. No day has both a break and an entry that skips breaks. Writing them on the monthly, weekly and daily pages is only tested.
-- Each of a day's entries is left in its list exactly when it starts within none of its rulers' hours. Otherwise each ruler that has that hour gives it just one row, the one that holds its start. See [entry_promises.stet](site/src/rules/entry_promises.stet). Which rulers a day has, where the rows are drawn, and the shades are only tested.
-- A run in a month's list stays inside the month, and spans no day that its entry isn't on. That the list has every run, whole and once, is only tested.
-- Saving an entry in a design loses, changes and moves no other, and an edit leaves no second copy unless another tab has changed that entry meanwhile. The form that feeds it is only tested.
-- A list of entries takes no more lines than it has, and gives up none of an entry's lines while one is empty. It has a first line for every entry, or else its last line counts the rest. Breaking a name into lines, what the lines say, and who gets the spare ones are only tested.
-- A replacement that needs no question loses no entry, title or dates, and no block of a layout that isn't a template, unless the design is an untouched new planner. That the controls go by this rule, and that it asks no more than it should, are only tested.
-- Two dates are accepted as a range exactly when they're in order and within the limits below.
+- **Dates.** A first and a last day are accepted exactly when they're in order and within the limits below.
+- **The book** has each month and week that touches its range, each day if daily pages are chosen, and no others. Its weeks come in order, and so do its days. Every page but the cover bears its own number.
+- **Booklets.** A book's length is a multiple of four. Its booklets have each page once, with the even ones on the left, and read straight through when they're folded.
+- **Choosing pages.** "From page" and "To page" are accepted exactly when both are whole numbers, in order, and pages of the book. Then those are the pages chosen. The reason that's given for a refusal is only tested.
+- **Printing them.** Both formats have each chosen page once, and no other. Even pages go on the backs of sheets, or on the left in a booklet. No blank comes between two chosen pages, no sheet is all blank, and the whole book gets no blanks. The count of sheets is the paper that they fill. See [print_promises.stet](site/src/rules/print_promises.stet). That a page looks as it does in the whole book is only tested, and so are its links and the folding instructions.
+- **An entry's days.** However it repeats, an entry is on just the days that the calendar, its own dates and the breaks leave it. Its count of times goes by those days. No day has both a break and an entry that skips breaks.
+- **A day's entries** are just those that are on it: the untimed first, then the timed by start, with ties in your order. Writing them on the monthly, weekly and daily pages is only tested.
+- **Rulers.** An entry that starts within a ruler's hours goes in the one row that holds its start, and leaves the day's list. Any other stays in the list, so it isn't on a daily page whose layout has no entry list. See [entry_promises.stet](site/src/rules/entry_promises.stet). Which rulers a day has, where the rows are drawn, and the shades are only tested.
+- **A month's list.** A run of days, such as "Mon 25 – Fri 29", stays inside the month and covers only days that its entry is on. That the list has every run, whole and once, is only tested.
+- **Full lists.** A list uses no more lines than it has, and drops no line of a name while it has an empty one. Every entry starts a line, or else the last line counts those that don't. How many lines a list has, how a name is broken into them, what they say, and who gets the spare ones are only tested.
+- **Saving an entry** loses, changes and moves no other. An edit leaves no second copy, unless another tab has changed that entry meanwhile.
+- **Replacing your work.** Unless the page asks first, you lose no entry, title or dates, and no block of a layout that isn't a template. An untouched new planner is the exception. That it asks no more often than it should is only tested.
 
-Two rules are **checked at run time,** on every edit and every file that's opened. One is that an entry's times and dates are in order, and that a weekly one has a weekday. The other is that a layout's blocks fit its pages and don't overlap, a weekly one has each of its seven days once and no calendar or entry list, and a monthly one has one calendar. It's proved that no layout gets round that check, and that none is refused for any other reason. The claims share the check's own idea of what fits, so that is only tested, and so is which arrangement a drag or a key proposes.
+Two rules are **checked at run time,** on every edit and every file that's opened:
+
+- An entry's times and dates are in order, and a weekly one has a weekday.
+- A layout's blocks fit: they're of kinds that it takes, are large enough, stay on its pages and don't overlap, and only a calendar crosses the fold. A weekly layout has each of its seven days once, and no calendar or entry list. A monthly one has one calendar.
+
+It's proved that no layout gets round that check, and that the check refuses nothing else. Whether it judges rightly what fits is only tested, and so is where a drag, a key or a new block puts things.
 
 The rest is **only tested**:
 
