@@ -35,3 +35,38 @@ All of it was in the built site, in Chromium. There was no printer, no other bro
 - **The largest book,** of 2,588 pages, with 390 entries. An edit took under half a second, the warning 1.4 s, and laying out the whole book 6 s.
 - **18 damaged or odd files,** such as one cut short, doubled, nested or missing a day. Storage that's blocked or full, two tabs, and Ctrl+Z in the entry form and the print dialog.
 - **The smallest blocks,** a calendar with one column before the fold, and names with emoji, markup and "+2 more" in them.
+
+## 8 January 2027, a second review, at fd78da9
+
+This looked where the first didn't: the designer, the keyboard, touch, the browser's settings, and printing from unusual states. It found three more small bugs. The code hasn't changed, so the two above still stand.
+
+### Bugs
+
+1. **Ctrl+Z in a date field erases the cover title, and leaves the date.**
+   - **Input:** in a new planner for 2027, select all of "Cover title" and type `Anna 2027`. Click the month in "Last day", type `10`, and wait for the book to shorten. Press Ctrl+Z.
+   - **Right answer:** the last day is 31 December again, and the title is as it was. README.md says "Ctrl+Z undoes a change", and the date was the last one.
+   - **What it did:** the last day stayed at 31 October. The title became `A`, and was saved so. The Undo button brings the title back, but not after a reload. If no title was typed, Ctrl+Z in the date field does nothing.
+2. **While the notice of a failed save shows, a printout has an extra page, of the wrong size.**
+   - **Input:** block sites from saving data in Chromium's settings, or fill the site's storage. In a new A5 planner, choose the ink "Forest", which brings "Your changes couldn't be saved on this device." Leave that showing, and print from 89 to 100.
+   - **Right answer:** 12 sides of A5 in order, or 6 of A4 as booklets, for the dialog's 6 sheets or 3. README.md and the ticket say that the dialog's count of sheets is the paper that you'll use.
+   - **What it did:** the PDFs have 13 sides and 7, which is a sheet more in each format. The last side is blank, and is US Letter. The whole book has 137, from the dialog and from the browser's own Print command. With the notice dismissed, 89 to 100 has its 12.
+3. **In a dark high-contrast theme, the book on the screen can't be read.**
+   - **Input:** open the page with forced colors and a dark scheme, as Windows' contrast themes have. This was seen in Chromium's emulation of them.
+   - **Right answer:** pages whose dates can be read, as they can in ordinary dark mode.
+   - **What it did:** the paper is black, and the month's name, the weekdays' dates, the references and the page numbers are `#26221f` on it. Five of the six inks are empty rings that look alike. The printout is right.
+
+### For the owner to decide
+
+- **A date isn't saved until 0.8 s after it's typed,** unless you leave its field. Type `10` as the month of "Last day" and reload at once, and it's December again. README.md says "Each change is saved at once".
+- **A quick click on a range's button can be lost.** Type 1 September 2028 as "First day", and click "2028" within those 0.8 s. The warning about the dates appears where the button was, and the range stays 2027. After a pause, the click works.
+- **Days that are ruled in squares have lines through their entries.** With Boxes on A5, a horizontal line runs through each of a day's first three. They can still be read.
+
+### What was tried
+
+All of it was in the built site, in headless Chromium, mostly by real mouse, key and touch events. There was no printer, phone or other browser. Nothing but the above went wrong.
+
+- **The designer:** 990 random drags, resizes, arrow keys, additions and removals, over all nine templates. No blocks overlapped or left the page, no arrow moved one the wrong way, and no texts collided. Undo and Redo then retraced every step.
+- **Printing** with the entry form, a question, a tooltip, the designer or all the pages showing, in dark mode on a phone's screen, and with a minimum font size of 16. In Arabic, Hebrew, Persian and Thai locales, with time zones from UTC−11 to UTC+14, the booklets were the same as in English.
+- **Saving:** killing the browser just after an edit, going Back to the page, fast typing with a second tab open, and two tabs that each saved ten entries, 60 ms apart.
+- **Input:** Japanese composition, half an emoji, a NUL, Ctrl+Z on a Russian keyboard, odd numbers in the entry form, double clicks on Save and Delete, a name of 20,000 characters, and a file with a byte order mark.
+- **Getting about:** swipes, taps and drags by touch, putting entries in order by mouse and keys, and all the pages of a 1,648-page book in three sizes of window.
