@@ -2,8 +2,9 @@
 import json
 import test_tabs { BrowserTab, css, open_blank_tab, open_tab, wait }
 import ../rules/block { Options }
+import ../rules/calendar
 import ../rules/entry { Entry }
-import ../rules/samples { date, named, range }
+import ../rules/samples { date, day, named, range }
 import ../rules/templates { templates }
 
 with test_tabs
@@ -172,6 +173,53 @@ test "Undo stops at each text that a field was left with" {
   for text in reverse left_with {
     tab.click("Undo")
     expect tab.value(field) == text
+  }
+}
+
+// Every field whose typing changes the design as it goes.
+table Field | label: Str              | tool: Str {
+  first_day | "First day"             | "Book"
+  last_day  | "Last day"              | "Book"
+  title     | "Cover title"           | "Book"
+  caption   | "Label"                 | "Layouts"
+  habits    | "Habits, one to a line" | "Layouts"
+}
+
+// Each number gives a text that the field takes, and hasn't had before.
+fn text_for(field: Field, number: Int) -> Text {
+  match field {
+    :first_day => "{calendar.date_of(day("2027-03-01") - number)}"
+    :last_day => "{calendar.date_of(day("2027-05-31") + number)}"
+    else => "{number}"
+  }
+}
+
+test "each visit to a field is one change, however slowly it's typed in" {
+  set_time_limit(2m)
+  field = Field.all[each(0..Field.all.size)]
+  tab = open_tool(field.tool)
+  if field.tool == "Layouts" { tab.click("Habit grid: Habits block") }
+
+  var plans: List<Plan> = [saved_plan(tab)]
+  for pauses in [[0ms, 0ms], [0ms, 1100ms], [1100ms, 0ms], [1100ms, 1m]] {
+    for i, pause in pauses {
+      tab.type(field.label, text_for(field, 2 * plans.size + i))
+      wait(pause)
+    }
+
+    tab.focus("Print…")
+    expect not plans.has(saved_plan(tab))
+    plans.push(saved_plan(tab))
+  }
+
+  for plan in reverse plans[..plans.size - 1] {
+    tab.click("Undo")
+    expect saved_plan(tab) == plan
+  }
+
+  for plan in plans[1..] {
+    tab.click("Redo")
+    expect saved_plan(tab) == plan
   }
 }
 
