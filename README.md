@@ -17,7 +17,7 @@ It's written in Stet, whose pages are experimental, and has been tried only in C
 - **Entries** are things like the last Friday of each month, a birthday, a week's camp, or a lesson at 16:30 in term time.
 - **Print** gives the pages in order, which in a PDF has working links, or two to a side for folding into booklets. It takes the whole book, or the pages that you choose.
 
-Ctrl+Z undoes a change, and Ctrl+Shift+Z redoes it. What you type in one visit to a field is one change.
+Ctrl+Z undoes a change, and Ctrl+Shift+Z redoes it. What you type in one visit to a field is one change, however slowly you type it.
 
 Each change is saved at once, and outlasts a crash of the browser. All tabs share one design. A tab that has missed another's change shows it, and asks you to make yours again.
 

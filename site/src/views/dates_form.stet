@@ -34,7 +34,7 @@ pub view DatesForm() {
     }
 
     @problem = ""
-    planner.change(plan => plan.range = chosen)
+    planner.change(plan => plan.range = chosen, typed_in: "dates")
   }
 
   // A date passes through other dates as it's typed, so it's applied after a pause or on leaving.
