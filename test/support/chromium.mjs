@@ -82,7 +82,8 @@ async function openTab(send, url, { isPrivate = true } = {}) {
     return Buffer.from(data, "base64");
   }
 
-  return { run, waitUntil, printToPdf };
+  const command = (method, params) => send(method, params, sessionId);
+  return { run, waitUntil, printToPdf, command };
 }
 
 function startChromium(profile) {

@@ -1,13 +1,15 @@
 // Works the page's controls, which are found by their labels, and reads what it prints.
 import { readPdf } from "./pdf.mjs";
 
-function useControl(label, value) {
+// These two run in the page.
+function findControl(label) {
   const isNamed = (it) =>
     (it.ariaLabel ?? [...it.childNodes].map((node) => node.nodeValue).join("")).trim() === label;
   const named = [...document.querySelectorAll("button, label, input")].find(isNamed);
-  if (!named) return false;
+  return named?.control ?? named;
+}
 
-  const control = named.control ?? named;
+function useControl(control, value) {
   if (value === null) {
     control.click();
   } else {
@@ -16,12 +18,18 @@ function useControl(label, value) {
       control.dispatchEvent(new Event(type, { bubbles: true }));
     }
   }
-
-  return true;
 }
 
-export const click = (tab, label) => tab.waitUntil(useControl, label, null);
-export const type = (tab, label, value) => tab.waitUntil(useControl, label, value);
+// Waits for a control, and then calls a function on it in the page.
+export async function withControl(tab, label, code, ...values) {
+  await tab.waitUntil(`(label) => (${findControl})(label) !== undefined`, label);
+  const call = `(label, ...values) => (${code})((${findControl})(label), ...values)`;
+  return tab.run(call, label, ...values);
+}
+
+export const click = (tab, label) => withControl(tab, label, useControl, null);
+export const type = (tab, label, value) => withControl(tab, label, useControl, value);
+export const valueOf = (tab, label) => withControl(tab, label, (control) => control.value);
 
 export async function chooseDates(tab, first, last) {
   await type(tab, "First day", first);
