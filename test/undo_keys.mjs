@@ -5,7 +5,7 @@ import { setTimeout as sleep } from "node:timers/promises";
 import { isDeepStrictEqual } from "node:util";
 import { withSite } from "./support/chromium.mjs";
 import { clickOn, press, pressEach } from "./support/hands.mjs";
-import { chooseDates, valueOf } from "./support/planner.mjs";
+import { chooseDates, type, valueOf } from "./support/planner.mjs";
 
 const year = {
   title: "Anna 2027",
@@ -92,7 +92,37 @@ async function aKeyEverySecond(tab) {
   await comesToShow(tab, toNextNovember);
 }
 
-const cases = [aDateThatTheBookFollowed, aDateJustTypedAndOneRefused, nothingTyped, aKeyEverySecond];
+// Some of these leave the field with no date, and some with the date that it had.
+async function anyKeys(tab) {
+  const typings = ["1", "0", "01", "0131", "02302", ["Backspace"], ["ArrowUp", "ArrowRight", "7"]];
+  for (const label of ["First day", "Last day"]) {
+    for (const keys of typings) {
+      await typeIn(tab, label, [...keys, "ctrl+z"]);
+      await comesToShow(tab, year);
+    }
+  }
+
+  await staysShowing(tab, year);
+}
+
+// No event tells of keys that leave a date unfinished, so this types the rest of it afterward.
+async function aFieldThatWasBlank(tab) {
+  const blank = { ...year, last: "", hasWarning: true };
+  await type(tab, "Last day", "");
+  await typeIn(tab, "Last day", [..."1031", "ctrl+z"]);
+  await staysShowing(tab, blank);
+  await pressEach(tab, "2027");
+  await staysShowing(tab, blank);
+}
+
+const cases = [
+  aDateThatTheBookFollowed,
+  aDateJustTypedAndOneRefused,
+  nothingTyped,
+  aKeyEverySecond,
+  anyKeys,
+  aFieldThatWasBlank,
+];
 
 await withSite(async (openTab) => {
   for (const check of cases) {
