@@ -19,6 +19,9 @@ It's written in Stet, whose pages are experimental, and has been tried only in C
 
 Ctrl+Z undoes a change, and Ctrl+Shift+Z redoes it. What you type in one visit to a field is one change, however slowly you type it.
 
+- **In "First day" or "Last day",** Ctrl+Z takes back what you've typed in that visit, even if it's half-typed or refused, and nothing else. If you've typed nothing, it does what the Undo button does. Ctrl+Shift+Z does what Redo does.
+- **In a text field,** the keys are the browser's, and work only on that field's own typing. They do nothing there if another text field has been typed in since, and nothing in a dialog's other controls.
+
 Each change is saved at once, and outlasts a crash of the browser. All tabs share one design. A tab that has missed another's change shows it, and asks you to make yours again.
 
 ## Keeping your work

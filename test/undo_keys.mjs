@@ -115,6 +115,13 @@ async function aFieldThatWasBlank(tab) {
   await staysShowing(tab, blank);
 }
 
+async function typingAgain(tab) {
+  await typeIn(tab, "First day", ["1", "ctrl+z", ..."03"]);
+  await comesToShow(tab, { ...year, first: "2027-03-01", days: 306 });
+  await press(tab, "ctrl+z");
+  await staysShowing(tab, year);
+}
+
 const cases = [
   aDateThatTheBookFollowed,
   aDateJustTypedAndOneRefused,
@@ -122,6 +129,7 @@ const cases = [
   aKeyEverySecond,
   anyKeys,
   aFieldThatWasBlank,
+  typingAgain,
 ];
 
 await withSite(async (openTab) => {

@@ -1,3 +1,4 @@
+import browser
 import widgets/shortcuts { Command }
 import widgets/tabs
 import widgets/toasts
@@ -42,6 +43,14 @@ fn run(shortcut: Shortcut) {
   }
 }
 
+// The browser's own Undo and Redo go to the text field that was last typed in, wherever the focus
+// is, and even behind a dialog.
+fn keep_undo_in_its_field(event: TextEvent) {
+  if event.input_type is not ("historyUndo" | "historyRedo") { return }
+  field = browser.event_of(event.handle)?.target?.as<HTMLElement>() else return
+  if not field.matches(":focus") { event.prevent_default() }
+}
+
 // The designer stands in the book's place, so it has to make way.
 fn show_page(number: Int) {
   if @tool == :layouts { @tool = :book }
@@ -56,6 +65,7 @@ view Page() {
     style.--page-width={@plan.paper.width}
     style.--page-height={@plan.paper.height}
     on.keydown={if @listener.press(event, commands) is some(shortcut) { run(shortcut) }}
+    on.beforeinput={keep_undo_in_its_field(event)}
     on.focusin={planner.end_typing()}
   >
     <div class="studio">

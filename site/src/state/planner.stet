@@ -69,6 +69,11 @@ pub fn go_back() {
   @last_field = none
 }
 
+// Undoes the latest change only if it's a run of typing in this field that hasn't ended.
+pub fn take_back_typing(field: Str) {
+  if @last_field == field { go_back() }
+}
+
 pub fn go_forward() {
   catch_up()
   var later = copy @current

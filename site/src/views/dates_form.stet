@@ -1,57 +1,114 @@
 // The planner's first and last days.
+import browser
 import time { Date }
+import widgets/shortcuts
 import ../rules/calendar { DateRange, date_of, date_text }
 import ../state/planner
+
+const typed_in = "dates"
+
+// The fields may disagree for a while, as when the first day is moved past the last. The book
+// follows them only while they make a range. `agreed` is the last one that it and they both had.
+data Draft { first: Date?, last: Date?, problem: Text = "", agreed: DateRange }
+
+fn Draft.of(range: DateRange) -> Draft {
+  Draft { first: date_of(range.first), last: date_of(range.last), agreed: range }
+}
 
 pub view DatesForm() {
   live range = planner.current.range
 
-  // The fields may disagree for a while, as when the first day is moved past the last. The book
-  // follows them only while they make a range.
-  var first: Date? = none
-  var last: Date? = none
-  var problem = ""
+  var draft = Draft.of(planner.current.range)
+
+  // A visit to a field lasts while it has the focus. Ctrl+Z goes back to how the visit began.
+  var before_visit = Draft.of(planner.current.range)
+  var has_typed = false
+
+  fn begin_visit() { (@before_visit, @has_typed) = (@draft, false) }
 
   fn show_range() {
-    (@first, @last, @problem) = (date_of(@range.first), date_of(@range.last), "")
+    (@draft, @before_visit) = (Draft.of(@range), Draft.of(@range))
+  }
+
+  fn follow_range() {
+    if @range != @draft.agreed { show_range() }
   }
 
   task follow_plan {
     restart on @range
 
-    show_range()
+    follow_range()
   }
 
   fn apply() {
-    (some(from), some(to)) = (@first, @last) else {
-      @problem = "Fill in both dates."
+    (some(from), some(to)) = (@draft.first, @draft.last) else {
+      @draft.problem = "Fill in both dates."
       return
     }
 
     chosen = DateRange.between(from, to) catch refusal {
-      @problem = refusal.message
+      @draft.problem = refusal.message
       return
     }
 
-    @problem = ""
-    planner.change(plan => plan.range = chosen, typed_in: "dates")
+    @draft.problem = ""
+    if planner.change(plan => plan.range = chosen, typed_in: typed_in) { @draft.agreed = chosen }
   }
 
   // A date passes through other dates as it's typed, so it's applied after a pause or on leaving.
   task apply_after_pause {
-    restart on @first, @last
+    restart on @draft.first, @draft.last
 
     await sleep(800ms)
     apply()
   }
 
-  <div class="pair">
-    <label>"First day" <input type="date" value={edit @first} on.blur={apply()}/></label>
-    <label>"Last day" <input type="date" value={edit @last} on.blur={apply()}/></label>
+  // The page's shortcuts leave these keys to a field, and a date field has no Undo of its own. Each
+  // applies the date first, as leaving the field for a button would.
+  fn press(event: KeyEvent, date_before: Date?) {
+    if is_typing(event) { @has_typed = true }
+    keys = shortcuts.keys_of(event) else return
+    if keys is not ("mod+z" | "mod+shift+z") { return }
+    event.prevent_default()
+    apply()
+
+    if keys == "mod+shift+z" {
+      if not planner.can_redo { return }
+      planner.go_forward()
+      follow_range()
+      begin_visit()
+    } else if @has_typed {
+      planner.take_back_typing(typed_in)
+      (@draft, @has_typed) = (@before_visit, false)
+      overwrite_field(event, date_before)
+    } else {
+      planner.go_back()
+    }
+  }
+
+  <div class="pair" on.focusin={begin_visit()} on.input={@has_typed = true}>
+    <label>
+      "First day"
+      <input
+        type="date"
+        value={edit @draft.first}
+        on.blur={apply()}
+        on.keydown={press(event, @before_visit.first)}
+      />
+    </label>
+    <label>
+      "Last day"
+      <input
+        type="date"
+        value={edit @draft.last}
+        on.blur={apply()}
+        on.keydown={press(event, @before_visit.last)}
+      />
+    </label>
   </div>
-  if not @problem.is_empty() {
+  if not @draft.problem.is_empty() {
     <p class="alert warning" role="alert">
-      "{@problem} The book still runs from {date_text(@range.first)} to {date_text(@range.last)}."
+      "{@draft.problem} The book still runs from {date_text(@range.first)} to {date_text(@range.last)}."
     </p>
   }
   <div class="chips">
@@ -68,4 +125,19 @@ pub view DatesForm() {
       </button>
     }
   </div>
+}
+
+// A key that leaves the date unfinished, or as it was, sends no input event.
+fn is_typing(event: KeyEvent) -> Bool {
+  not (event.ctrl or event.meta)
+    and (event.key.char_count() == 1
+      or event.key is "Backspace" | "Delete" | "ArrowUp" | "ArrowDown")
+}
+
+// An unfinished date is in no var, and nor is a digit that waits for a second one. Emptying the
+// field itself drops both.
+fn overwrite_field(event: KeyEvent, date: Date?) {
+  field = browser.event_of(event.handle)?.target?.as<HTMLInputElement>() else return
+  field.value = ""
+  if date is some(it) { field.value = "{it}" }
 }
