@@ -24,6 +24,8 @@ Ctrl+Z undoes a change, and Ctrl+Shift+Z redoes it. What you type in one visit t
 
 Each change is saved at once, and outlasts a crash of the browser. All tabs share one design. A tab that has missed another's change shows it, and asks you to make yours again.
 
+In a dark or light contrast theme, pages keep their white paper and their inks, and so do the inks' buttons. The theme's own colors mark the other choices.
+
 ## Keeping your work
 
 Start over, Open a copy, a template and "Two facing pages" never discard your work without your agreeing.

@@ -74,7 +74,11 @@
 .panel h2 { font-size: 1rem; overflow-wrap: anywhere; }
 .pair { display: grid; grid-template-columns: repeat(2, minmax(0, 1fr)); gap: 0.75rem; }
 .chips { display: flex; flex-wrap: wrap; gap: 0.4rem; }
-.chips [aria-pressed="true"] { background: var(--ink); color: white; }
+
+/* A contrast theme marks what's chosen in its own colors, since an ink may not show against it. */
+@media not (forced-colors: active) {
+  .chips [aria-pressed="true"] { background: var(--ink); color: white; }
+}
 
 .stage { grid-area: stage; display: flex; flex-direction: column; background: var(--desk); }
 
@@ -90,7 +94,9 @@
   padding-bottom: 1.75rem;
 }
 
+/* A page shows what will be printed, so a contrast theme leaves its colors alone. */
 .leaf {
+  forced-color-adjust: none;
   position: relative;
   background: white;
   box-shadow: 0 1px 2px #0003, 0 14px 24px -12px #0006;

@@ -1,5 +1,12 @@
 .inks { display: flex; gap: 0.75rem; padding: 0.25rem; }
-.inks button { width: 1.9rem; height: 1.9rem; border-radius: 50%; background: var(--ink); }
+
+.inks button {
+  forced-color-adjust: none;
+  width: 1.9rem;
+  height: 1.9rem;
+  border-radius: 50%;
+  background: var(--ink);
+}
 
 .inks [aria-pressed="true"] {
   box-shadow: 0 0 0 2px var(--background), 0 0 0 4px var(--foreground);

@@ -12,7 +12,8 @@
 
 .design.single { --widest: 90cqw; }
 
-.block { position: absolute; touch-action: none; }
+/* These lie on white paper, whatever the theme. */
+.block { forced-color-adjust: none; position: absolute; touch-action: none; }
 
 .block button {
   position: absolute;

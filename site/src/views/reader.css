@@ -7,8 +7,7 @@
 }
 
 .turning { display: flex; gap: 0.75rem; align-items: center; min-width: 0; }
-.turning button { flex: none; background: var(--background); }
-.turning [aria-pressed="true"] { background: var(--ink); color: white; }
+.turning button { flex: none; }
 .turning input { flex: 1; min-width: 0; }
 
 .place {
@@ -28,4 +27,9 @@
 }
 
 .months button { flex: none; }
-.months [aria-current="true"] { background: var(--ink); color: white; }
+
+@media not (forced-colors: active) {
+  .turning button { background: var(--background); }
+  .turning [aria-pressed="true"] { background: var(--ink); color: white; }
+  .months [aria-current="true"] { background: var(--ink); color: white; }
+}
