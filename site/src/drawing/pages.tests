@@ -110,6 +110,23 @@ test "a long title is printed whole" {
   expect drawn(Plan { ..starter(), title }, 1).texts(:title).join(" ") == title
 }
 
+test "a title with no spaces is printed whole, and no smaller than the dates" {
+  title = "令和九年度東京都立青山高等学校二年三組山田太郎の学習計画と部活動の記録手帳"
+  cover = drawn(Plan { ..starter(), title }, 1)
+  expect cover.texts(:title).join("") == title
+  expect cover.labels.all(it => it.size >= Style.subtitle.size)
+}
+
+test "a title of ordinary words keeps its lines and their sizes" {
+  title = "Anna and Tom's family planner for the school year, with clubs, lessons and trips"
+  lines = drawn(Plan { ..starter(), title }, 1).labels.filter(it => it.style == :title)
+  expect lines.map(it => "{it.size.to_fixed(3)} {it.text}") == [
+    "7.584 Anna and Tom's family",
+    "7.525 planner for the school year,",
+    "7.317 with clubs, lessons and trips",
+  ]
+}
+
 test "the overview has six months to a page" {
   plan = Plan { ..starter(), range: range("2027-09-01", "2028-03-05") }
   expect drawn(plan, 2).texts(:title) == ["September 2027 – February 2028"]
