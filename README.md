@@ -85,7 +85,7 @@ No entry is cut short while its list has an empty line, none goes missing uncoun
 - Each entry gets one line, and spare lines go to those that need them, in the list's order. Later lines are indented. An entry that still doesn't fit ends its last line with "…".
 - With more entries than lines, the last line counts the rest, as in "+2 more", or just "+2" in a narrow column.
 - A word that's wider than its line starts a line of its own, and is broken after its last hyphen that fits, or else between characters, never inside an accented letter or an emoji. A break between two Latin, Greek or Cyrillic letters gets a hyphen. There's no dictionary.
-- The cover's title shrinks instead, to keep its words whole.
+- The cover's title is never cut. It shrinks to keep its words whole, and a word that would then be smaller than the dates beneath it is broken as an entry's is, with no indent.
 
 **The limit.** Text is fitted by a table of widths, and stays in its place for Latin, Greek and Cyrillic letters, digits and common punctuation. Those are checked in Liberation Sans, which is made to match Arial and Helvetica, in Liberation Serif for a Classic title, and in DejaVu for the letters that they lack. Any other character is given 1.2 times the type's size, and an emoji 1.25 for each of its parts. That suits Chinese, Japanese and Korean, and breaks most other scripts early. A character that's wider still, or a wider font that a device puts in place of these, can run past its place.
 

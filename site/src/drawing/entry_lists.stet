@@ -1,6 +1,5 @@
 // Sets the names of entries in the lines that a day or a list has for them.
-import unicode
-import ./lettering { at_most, shortened, width_of }
+import ./lettering { at_most, ended_at, line_end, shortened, single_spaced }
 
 // `start` is how many bytes of its entry's name come before it.
 pub data Line { text: Text, start: Size = 0 }
@@ -77,48 +76,4 @@ fn broken(name: Str, size: F64, width: F64, room: Size) -> List<Line> {
     if end == rest.size or lines.size > room { return lines }
     start += end
   }
-}
-
-fn single_spaced(name: Str) -> Text { name.words().list().join(" ") }
-
-// Where a text's first line ends. That's after its last whole word, or else after the first word's
-// last hyphen that fits, or else between two characters. A line takes one character at least.
-fn line_end(text: Str, size: F64, width: F64) -> Size {
-  claim result > 0 or text.is_empty()
-
-  var after_word: Size? = none, after_hyphen: Size? = none, inside_word: Size = 0
-  var at: Size = 0
-  for character in unicode.graphemes(text) {
-    end = at + character.size
-    if at > 0 {
-      if character == " " { after_word = end }
-      if inside_word == 0 or width_of(ended_at(text, at), size) <= width { inside_word = at }
-      if width_of(text[..end], size) > width {
-        return after_word else after_hyphen else inside_word
-      }
-
-      if character is "-" | "\u{2010}" { after_hyphen = end }
-    }
-
-    at = end
-  }
-
-  text.size
-}
-
-// The start of a text as a line, with a hyphen if the break comes between two letters.
-fn ended_at(text: Str, end: Size) -> Text {
-  is_in_word = 0 < end < text.size
-    and takes_hyphen(text[unicode.grapheme_start(text, end - 1)..])
-    and takes_hyphen(text[end..])
-  if is_in_word { "{text[..end]}-" } else { text[..end].trim() }
-}
-
-// Whether a text starts with a Latin, Greek or Cyrillic letter.
-fn takes_hyphen(text: Str) -> Bool {
-  for first in text.chars {
-    return unicode.is_letter(first) and unicode.script(first) is :latin | :greek | :cyrillic
-  }
-
-  false
 }

@@ -1,5 +1,6 @@
 // Reads generated lists of entries back from their lines.
 import ./area { Area }
+import ./lettering { width_of }
 import ./read_back { Glyph, fits, is_whole, spelled, tidied }
 import ./rulings { draw_entries }
 import ./sketch { Label, Sketch, Style }

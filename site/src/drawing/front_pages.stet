@@ -4,9 +4,9 @@ import ../rules/outline { months_per_overview }
 import ./area { Area }
 import ./blocks { draw_title, months_title }
 import ./calendars { draw_small_month }
-import ./lettering { wrapped }
+import ./lettering { width_of, wrapped }
 import ./scene { Scene }
-import ./sketch { Paint, Sketch }
+import ./sketch { Paint, Sketch, Style }
 
 pub fn draw_cover(edit sketch: Sketch, scene: Scene) {
   panel = scene.sheet().inset(10.0)
@@ -21,13 +21,20 @@ pub fn draw_cover(edit sketch: Sketch, scene: Scene) {
   draw_dots_of_days(edit sketch, scene, inside.row(1, 2).trim(bottom: 12.0))
 }
 
-// A long title is set smaller until all of it fits.
+// A long title is set smaller until all of it fits. That keeps its words whole, unless one would
+// then be smaller than the dates. Such a word goes over several lines.
 fn draw_book_title(edit sketch: Sketch, area: Area, title: Str) {
+  (least, spread) = (Style.subtitle.size, Style.title.spread)
+  words = title.words().list()
+  kept_whole = words.filter(word => width_of(word, least * spread) <= area.width)
+
+  // A full line is written a little smaller, which would show between the parts of one word.
+  width = if kept_whole.size == words.size { area.width } else { area.width / spread }
   var size = area.height / 2.6
   loop {
-    lines = wrapped(title, size, area.width)
-    is_whole = lines.all(line => not line.ends_with("…") or title.contains(line))
-    if is_whole and F64(lines.size) * 1.2 * size <= area.height or size < 3.0 {
+    lines = wrapped(title, size, width)
+    suits_words = kept_whole.all(word => width_of(word, size) <= width) or 0.9 * size < least
+    if suits_words and F64(lines.size) * 1.2 * size <= area.height or size < 3.0 {
       for index, line in lines {
         sketch.write(line, :title, area.line(index, 1.2 * size), size: size)
       }

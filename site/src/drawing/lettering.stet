@@ -62,21 +62,61 @@ pub fn shortened(text: Str, size: F64, width: F64) -> Text {
   "{kept.trim()}…"
 }
 
-// Breaks only at spaces, as the cover's title does.
+// All of a text, in as many lines as it takes.
 pub fn wrapped(text: Str, size: F64, width: F64) -> List<Text> {
-  var lines = List<Text>(), line = ""
-  for word in text.words() {
-    if line.is_empty() {
-      line = word
-    } else if width_of("{line} {word}", size) <= width {
-      line.add(" {word}")
-    } else {
-      lines.push(replace(edit line, word))
-    }
+  spaced = single_spaced(text)
+  var lines = List<Text>(), start: Size = 0
+  while start < spaced.size {
+    end = line_end(spaced[start..], size, width)
+    lines.push(ended_at(spaced[start..], end))
+    start += end
   }
 
-  if not line.is_empty() { lines.push(line) }
-  lines.map(it => shortened(it, size, width))
+  lines
+}
+
+pub fn single_spaced(text: Str) -> Text { text.words().list().join(" ") }
+
+// Where a text's first line ends. That's after its last whole word, or else after the first word's
+// last hyphen that fits, or else between two characters. A line takes one character at least.
+pub fn line_end(text: Str, size: F64, width: F64) -> Size {
+  claim result > 0 or text.is_empty()
+
+  var after_word: Size? = none, after_hyphen: Size? = none, inside_word: Size = 0
+  var at: Size = 0
+  for character in unicode.graphemes(text) {
+    end = at + character.size
+    if at > 0 {
+      if character == " " { after_word = end }
+      if inside_word == 0 or width_of(ended_at(text, at), size) <= width { inside_word = at }
+      if width_of(text[..end], size) > width {
+        return after_word else after_hyphen else inside_word
+      }
+
+      if character is "-" | "\u{2010}" { after_hyphen = end }
+    }
+
+    at = end
+  }
+
+  text.size
+}
+
+// The start of a text as a line, with a hyphen if the break comes between two letters.
+pub fn ended_at(text: Str, end: Size) -> Text {
+  is_in_word = 0 < end < text.size
+    and takes_hyphen(text[unicode.grapheme_start(text, end - 1)..])
+    and takes_hyphen(text[end..])
+  if is_in_word { "{text[..end]}-" } else { text[..end].trim() }
+}
+
+// Whether a text starts with a Latin, Greek or Cyrillic letter.
+fn takes_hyphen(text: Str) -> Bool {
+  for first in text.chars {
+    return unicode.is_letter(first) and unicode.script(first) is :latin | :greek | :cyrillic
+  }
+
+  false
 }
 
 // A narrow column gets a bare count, since the word wouldn't fit at a size that can be read.

@@ -3,6 +3,7 @@ import json
 import test_tabs { BrowserTab, css, open_tab }
 import ../drawing/area { Area }
 import ../drawing/designs { compact_november }
+import ../rules/plan { Paper }
 import ../rules/samples { date }
 
 with test_tabs
@@ -58,5 +59,32 @@ test "an entry of wide letters ends inside its day" {
   left = 20.0 + 16.5 * F64((number - 1) % 7)
   for line in areas_on(tab, ".left", ".text-entry") {
     expect left < line.x and line.right() < left + 16.5
+  }
+}
+
+test "a long title shows whole, on the cover's panel and clear of its dots and dates" {
+  set_time_limit(2m)
+  tab = open_tab("/")
+  tab.type("Lettering", each("Classic", "Modern"))
+  titles: List<Text> = [
+    "山".repeat(80),
+    "W".repeat(80),
+    "สมุดวางแผนการเรียนประจำปีการศึกษาของฉัน",
+    List.filled(8, "Schuljahr").join("-"),
+  ]
+
+  for title in titles {
+    tab.type("Cover title", "")
+    tab.paste("Cover title", title)
+    for paper in Paper.all {
+      tab.type("Page size", paper.title)
+      expect tab.texts(css(".text-title")).join("").replace("W-", "W") == title
+      panel = tab.bounding_box(css(".paint-wash"))
+      others = tab.bounding_boxes(css(".text-subtitle, .paint-solid"))
+      for line in tab.bounding_boxes(css(".text-title")) {
+        expect panel.x < line.x and line.x + line.width < panel.x + panel.width
+        expect others.all(it => not it.overlaps(line))
+      }
+    }
   }
 }
