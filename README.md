@@ -70,7 +70,7 @@ The form's preview, each entry's count of times, turning to its first week and t
 - **Every page that you choose is printed once, and looks just as it does in the whole book,** with its number, its references and its tabs.
 - **Both formats take your choice.** "Pages in order" is for printing on both sides. "Folded booklets" makes the pages into booklets of their own, which read straight through once they're folded.
 - **Left pages stay on the left.** If the first page is an even one, a blank page goes before it, in both formats, so that two-page layouts still face each other. Booklets also end with up to three blank pages, to fill their sheets. The dialog says so.
-- **The dialog's count of sheets is the paper that you'll use,** blank pages included. Its heading counts the pages that you chose, and its folding instructions go by them too.
+- **The dialog's count of sheets is the paper that you'll use,** blank pages included, whatever is on the screen. No notice adds to a printout, even one from the browser's own Print command. The dialog's heading counts the pages that you chose, and its folding instructions go by them too.
 - **A reference is a link only if its page is in the PDF.** Otherwise it's printed as usual. Booklets have no links.
 - **The dialog says why it won't print** while a field is blank, isn't a whole number or isn't a page of the book, or the last page comes before the first. The two may be the same.
 

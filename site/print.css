@@ -21,8 +21,10 @@
 .printout { display: none; }
 
 @media print {
-  :root, body { background: none; }
-  .studio { display: none !important; }
+  /* Anything beside the printout would take a side of its own. That includes the padding that
+     Stet's look gives the body, to make room for a notice. */
+  :root, body { margin: 0; padding: 0; background: none; }
+  body > :not(:has(> .printout)), body > * > :not(.printout) { display: none !important; }
   .printout { display: block; }
 
   /* A side is a hair shorter than its paper. If rounding spilled it onto a second sheet, every
