@@ -22,7 +22,7 @@ Ctrl+Z undoes a change, and Ctrl+Shift+Z redoes it. What you type in one visit t
 - **In "First day" or "Last day",** Ctrl+Z takes back what you've typed in that visit, even if it's half-typed or refused, and nothing else. If you've typed nothing, it does what the Undo button does. Ctrl+Shift+Z does what Redo does.
 - **In a text field,** the keys are the browser's, and work only on that field's own typing. They do nothing there if another text field has been typed in since, and nothing in a dialog's other controls.
 
-Each change is saved at once, and outlasts a crash of the browser. All tabs share one design. A tab that has missed another's change shows it, and asks you to make yours again.
+A typed date is saved after a short pause, or on leaving its field. Any other change is saved at once, and what's saved outlasts a crash of the browser. All tabs share one design. A tab that has missed another's change shows it, and asks you to make yours again. An entry that's edited in two tabs at once is kept in both versions.
 
 In a dark or light contrast theme, pages keep their white paper and their inks, and so do the inks' buttons. The theme's own colors mark the other choices.
 
@@ -80,7 +80,7 @@ If the design changes while the dialog is open, "To page" follows the end of the
 
 ## How entries are printed
 
-No entry is cut short while its list has an empty line, none goes missing uncounted, and none prints over another day.
+No entry is cut short while its list has an empty line, none goes missing from a list uncounted, and none prints over another day. But a daily layout with no entry list leaves out the entries that aren't on its rulers, with no warning.
 
 - Each entry gets one line, and spare lines go to those that need them, in the list's order. Later lines are indented. An entry that still doesn't fit ends its last line with "…".
 - With more entries than lines, the last line counts the rest, as in "+2 more", or just "+2" in a narrow column.
