@@ -6,7 +6,7 @@ It's written in Stet, whose pages are experimental, and has been tried only in C
 
     stet run --watch    # serves it at http://127.0.0.1:8080, and needs Node 22.15 or later
     stet test           # the page tests need Chromium
-    stet test --scripts # also reads back real PDFs, measures letters, and crashes the browser
+    stet test --scripts # also reads back real PDFs and pixels, presses real keys, and crashes the browser
     stet prove
     stet release        # writes the site to site/dist
 
@@ -133,13 +133,18 @@ The rest is **only tested**:
 | That the form and a file refuse a bad entry, and that a design from before entries had times opens | [entry_panel.tests](site/src/views/entry_panel.tests), [plan.tests](site/src/rules/plan.tests), [planner.tests](site/src/state/planner.tests) |
 | That no letter is wider in the browser than in that table, as an entry, a habit, a label or a title | [test/letter_widths.mjs](test/letter_widths.mjs) |
 | That entries read back from their lines, with the right breaks, hyphens and indents | [entry_lists.tests](site/src/drawing/entry_lists.tests), on generated lists |
+| That the cover has every character of a title, in order and clear of the rest, and that ordinary words stay whole | [front_pages.tests](site/src/drawing/front_pages.tests), on generated titles, and [sheet.tests](site/src/views/sheet.tests) |
 | That a block's drawing stays inside it, and its rulings | [blocks.tests](site/src/drawing/blocks.tests) |
 | That the browser shows what was drawn, and all that the controls do, with saving and Undo | The tests in site/src/views |
+| That a visit to a field is one change, and that Ctrl+Z in a date field takes back that and no other | [planner.tests](site/src/state/planner.tests), [dates_form.tests](site/src/views/dates_form.tests), and [test/undo_keys.mjs](test/undo_keys.mjs) by real keys |
+| That no key undoes or redoes another field's typing | [test/undo_fields.mjs](test/undo_fields.mjs) |
+| That pages keep their colors in a contrast theme, that text can be read, and that what's chosen shows | [test/contrast_themes.mjs](test/contrast_themes.mjs), in Chromium's emulation of two themes |
 | That the four controls ask before they discard work, and that an unreadable save stays on offer | [replacing.tests](site/src/state/replacing.tests), [unread.tests](site/src/state/unread.tests) |
 | That notices leave the page controls clear | [app.tests](site/src/app.tests) |
 | That a tab which missed a save erases nothing, and that a killed browser keeps the design | [planner.tests](site/src/state/planner.tests), [test/crash.mjs](test/crash.mjs) |
 | That a real PDF has the right paper, sides and margins, for each page size in both formats | [test/paper_sizes.mjs](test/paper_sizes.mjs) |
 | That chosen pages have the whole book's text in the same places, link only to each other, and take the sheets that the dialog says, in real PDFs | [test/chosen_pages.mjs](test/chosen_pages.mjs) |
+| That no notice changes a real PDF | [test/notices_on_paper.mjs](test/notices_on_paper.mjs) |
 | That a choice of pages lasts for one printing, and that the warning goes by it | [printing.tests](site/src/views/printing.tests) |
 | The three rules and every link, in a real PDF of 2027 | [test/whole_year.mjs](test/whole_year.mjs) |
 
@@ -161,6 +166,7 @@ Nothing has been tried on a real printer.
 - The print dialog's button closes the dialog and opens the book, in place of the designer or all the pages. Habits that are counted aren't entries, so they give no warning.
 - A choice of pages may begin or end in the middle of a two-page layout, and then just that half is printed. In order, an odd number of sides leaves the last sheet's back empty, with no blank page for it in the PDF.
 - The browser's own Print command uses the format that was last chosen in the dialog.
+- Ctrl+Z does nothing in the entry form's date fields, since an entry isn't a change until it's saved.
 - The book's first month has the top thumb tab, and so has every twelfth after it.
 - Notices cover no control for turning pages. They show in the top bar, or over the totals if a save fails. In a narrow window they're at its foot, and the page controls move up far enough to clear two.
 
