@@ -77,7 +77,9 @@ async function checkTexts(tab, colorsIn, where) {
   const selector = ":not(svg *, :disabled, :disabled *, option), .text-title";
   const texts = await tab.run(inSight, selector, true);
   assert.ok(texts.length > 3, `the texts, ${where}`);
-  for (const text of texts) assert.ok(legibility(colorsIn(text)) >= 4.5, `"${text.name}", ${where}`);
+  for (const text of texts) {
+    assert.ok(legibility(colorsIn(text)) >= 4.5, `"${text.name}", ${where}`);
+  }
 }
 
 // What's chosen differs plainly from how it would look if it weren't, by as much as an outline.

@@ -104,7 +104,8 @@ await withSite(async (openTab) => {
   assert.deepEqual(quiet.map(([sizes]) => sizes.length), [12, 7, 4]);
   const spoiled = [];
   for (const [name, disturb] of Object.entries(disturbances)) {
-    if (!isDeepStrictEqual(await printoutsAfter(await openTab(), disturb), quiet)) spoiled.push(name);
+    const printouts = await printoutsAfter(await openTab(), disturb);
+    if (!isDeepStrictEqual(printouts, quiet)) spoiled.push(name);
   }
 
   assert.deepEqual(spoiled, [], `These changed a printout: ${spoiled.join(", ")}`);

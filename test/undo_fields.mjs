@@ -55,7 +55,7 @@ async function checkBehindDialog(tab) {
   for (const field of await tab.run(findFields)) {
     await focus(tab, field);
     await press(tab, "ctrl+z");
-    assert.equal(await valueOf(tab, "Cover title"), "Anna", `the title, at ctrl+z in ${field.name}`);
+    assert.equal(await valueOf(tab, "Cover title"), "Anna", `the title, from ${field.name}`);
   }
 }
 
@@ -66,7 +66,8 @@ await withSite(async (openTab) => {
     const fields = await tab.run(findFields);
     assert.ok(fields.length > 1 && fields.some((it) => it.isText), `the fields after ${clicks}`);
     for (const typedIn of fields.filter((it) => it.isText)) {
-      for (const other of fields.filter((it) => it !== typedIn)) await checkPair(tab, typedIn, other);
+      const others = fields.filter((it) => it !== typedIn);
+      for (const other of others) await checkPair(tab, typedIn, other);
     }
   }
 

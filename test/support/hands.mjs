@@ -1,7 +1,7 @@
 // A real mouse and real keys. Only these reach a date field's parts, or the browser's own Undo.
 import { withControl } from "./planner.mjs";
 
-const namedKeys = { Backspace: 8, Tab: 9, ArrowUp: 38, ArrowRight: 39 };
+const namedKeys = { Backspace: 8, Tab: 9, ArrowUp: 38, ArrowRight: 39, ArrowDown: 40 };
 const modifierBits = { ctrl: 2, shift: 8 };
 
 // A date field is clicked on its first part, which is the month.

@@ -4,21 +4,24 @@ import ./sketch { Label }
 
 // What a reader takes for one character. Only the Latin, Greek and Cyrillic letters take a hyphen.
 pub table Glyph | text: Str                    | takes_hyphen: Bool {
-  wide      | "W"                          | true
-  narrow    | "i"                          | true
-  accented  | "e\u{301}"                   | true
-  greek     | "λ"                          | true
-  cyrillic  | "Ж"                          | true
-  kana      | "あ"                         | false
-  digit     | "7"                          | false
-  hyphen    | "-"                          | false
-  flag      | "🇳🇴"                         | false
-  astronaut | "\u{1f469}\u{200d}\u{1f680}" | false
-  space     | " "                          | false
+  wide          | "W"                          | true
+  narrow        | "i"                          | true
+  accented      | "e\u{301}"                   | true
+  greek         | "λ"                          | true
+  cyrillic      | "Ж"                          | true
+  kana          | "あ"                         | false
+  digit         | "7"                          | false
+  hyphen        | "-"                          | false
+  flag          | "🇳🇴"                         | false
+  astronaut     | "\u{1f469}\u{200d}\u{1f680}" | false
+  space         | " "                          | false
 }
 
 pub fn spelled(glyphs: [Glyph]) -> Text { glyphs.map(it => Text(it.text)).join("") }
-pub fn fits(text: Str, line: Label) -> Bool { width_of(text, line.size * line.style.spread) <= line.area.width }
+
+pub fn fits(text: Str, line: Label) -> Bool {
+  width_of(text, line.size * line.style.spread) <= line.area.width
+}
 
 // As it should be read: with one space between its words, and at least one word.
 pub fn tidied(typed: [Glyph]) -> List<Glyph> {
