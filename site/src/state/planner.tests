@@ -1,6 +1,7 @@
 // The ways that someone's work could be lost.
 import json
 import test_tabs { BrowserTab, css, open_blank_tab, open_tab, wait }
+import ../browsing { open_file, save_in_another_tab, saved_plan }
 import ../rules/block { Options }
 import ../rules/calendar
 import ../rules/entry { Entry }
@@ -8,8 +9,6 @@ import ../rules/samples { date, day, named, range }
 import ../rules/templates { templates }
 
 with test_tabs
-
-fn saved_plan(tab: BrowserTab) -> Plan { json.decode<Plan>(tab.stored(:unsent, "plan") else "") }
 
 // Opens a tab that has saved a plan, at one of its tools.
 fn open_tool(name: Str) -> BrowserTab {
@@ -23,7 +22,7 @@ fn open_tool(name: Str) -> BrowserTab {
 fn miss_a_save(tab: BrowserTab, make_change: fn(edit Plan)) -> Plan {
   var theirs = saved_plan(tab)
   make_change(edit theirs)
-  tab.store(:unsent, "plan", json.encode(theirs), is_heard: false)
+  save_in_another_tab(tab, theirs, is_heard: false)
   theirs
 }
 
@@ -258,8 +257,7 @@ test "a design from before entries had times opens, and prints as it did" {
     tab.store(:unsent, "plan", text)
     tab.reload()
   } else {
-    tab.add_file("planner.json", "application/json", text.bytes)
-    tab.type("Open a copy", "planner.json")
+    open_file(tab, text)
   }
 
   tab.click("Entries")

@@ -1,6 +1,7 @@
 // The controls that replace work ask first.
 import json
 import test_tabs { BrowserTab, css, open_tab }
+import ../browsing { open_file, save_in_another_tab, saved_plan }
 import ../rules/block { Options }
 import ../rules/plan { Plan }
 import ../rules/samples { date }
@@ -11,11 +12,6 @@ with test_tabs
 const agree_button = css("dialog .danger")
 
 fn is_asking(tab: BrowserTab) -> Bool { tab.count(css("dialog")) == 1 }
-
-fn open_file(tab: BrowserTab, text: Str) {
-  tab.add_file("theirs.json", "application/json", text.bytes)
-  tab.type("Open a copy", "theirs.json")
-}
 
 fn with_dentist() -> BrowserTab {
   tab = open_tab("/")
@@ -103,15 +99,13 @@ test "another tab's change ends the question, and both tabs keep it" {
 
 type Control = start_over | open_copy | template | one_page
 
-fn saved_plan(tab: BrowserTab) -> Plan { json.decode<Plan>(tab.stored(:unsent, "plan") else "") }
-
 // Opens a design whose only work is a label on its second daily page, with a block selected and a
 // change to undo. Then it goes to the tool that has the control.
 fn ready_for(control: Control) -> BrowserTab {
   var mine = Plan.starter(date("2027-03-01"))
   mine.set_layout(templates(:daily)[2].layout.with_options(4, Options { label: "Dreams" }))
   tab = open_tab("/")
-  tab.store(:unsent, "plan", json.encode(mine))
+  save_in_another_tab(tab, mine)
   for label in ["Layouts", "Daily", "Notes: Dreams block"] { tab.click(label) }
   tab.type("Label", "Plans")
   if control is :start_over | :open_copy { tab.click("Book") }
@@ -154,7 +148,7 @@ test "no agreement covers a change that another tab made after the question" {
   tab = ready_for(control)
   theirs = Plan { ..saved_plan(tab), title: "Spring" }
   use_control(tab, control)
-  tab.store(:unsent, "plan", json.encode(theirs), is_heard: each(true, false))
+  save_in_another_tab(tab, theirs, is_heard: each(true, false))
   if is_asking(tab) { tab.click(agree_button) }
   expect saved_plan(tab) == theirs and not is_asking(tab)
   expect tab.count(css(".toast")) == 1 and tab.has_text(css(".toast"), "nothing was replaced")

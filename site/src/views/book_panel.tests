@@ -1,15 +1,14 @@
-import test_tabs { BrowserTab, css, open_tab, role, wait }
+import test_tabs { css, open_tab, role, wait }
+import ../browsing { Totals, new_planner_totals, totals }
 
 with test_tabs
 
-// The days, weeks, months and pages.
-fn totals(tab: BrowserTab) -> Text { tab.texts(css(".totals dd")).join(" ") }
-
 test "a leap year has its leap day, on a week that February and March both point to" {
   tab = open_tab("/")
-  expect totals(tab) == "365 53 12 136"
+  expect totals(tab) == new_planner_totals
   tab.click("2028")
-  expect totals(tab) == "366 53 12 136" and tab.value("Last day") == "2028-12-31"
+  expect totals(tab) == Totals { days: 366, weeks: 53, months: 12, pages: 136 }
+    and tab.value("Last day") == "2028-12-31"
   tab.click(each("February 2028", "March 2028"))
   tab.click(css("a", text: "p. 28"))
   expect tab.texts(css(".text-date")) == ["28", "29", "1", "2", "3", "4", "5"]
@@ -20,20 +19,21 @@ test "dates that make no range leave the book alone until they do" {
   tab.type("First day", "2028-02-01")
   wait(1s)
   expect tab.has_text(role(:alert), "The last day can't come before the first.")
-  expect totals(tab) == "365 53 12 136"
+  expect totals(tab) == new_planner_totals
   tab.type("Last day", "2032-02-29")
   tab.focus("Cover title")
   expect tab.has_text(role(:alert), "three years at most")
   tab.type("Last day", "2028-02-29")
   tab.focus("Cover title")
-  expect totals(tab) == "29 5 1 16" and tab.count(css(".alert")) == 0
+  expect totals(tab) == Totals { days: 29, weeks: 5, months: 1, pages: 16 }
+    and tab.count(css(".alert")) == 0
 }
 
 test "a blank date leaves the book alone" {
   tab = open_tab("/")
   tab.type("Last day", "")
   wait(1s)
-  expect tab.has_text(role(:alert), "Fill in both dates.") and totals(tab) == "365 53 12 136"
+  expect tab.has_text(role(:alert), "Fill in both dates.") and totals(tab) == new_planner_totals
 }
 
 test "a book that shrinks while it's open at the back opens at its new last page" {
@@ -116,7 +116,8 @@ test "two tabs keep each other's changes, and Undo can't erase them" {
   (first, second) = (open_tab("/"), open_tab("/"))
   first.click("3 months")
   second.type("Cover title", "Spring")
-  expect first.value("Cover title") == "Spring" and totals(second) == "92 14 3 40"
+  expect first.value("Cover title") == "Spring"
+    and totals(second) == Totals { days: 92, weeks: 14, months: 3, pages: 40 }
   expect first.is_disabled("Undo")
 }
 
@@ -124,7 +125,7 @@ test "a damaged save gives a new planner, and says so" {
   tab = open_tab("/")
   tab.store(each(:unsent, :local), "plan", `{"title":`)
   tab.reload()
-  expect tab.has_text(css(".alert"), "couldn't be read") and totals(tab) == "365 53 12 136"
+  expect tab.has_text(css(".alert"), "couldn't be read") and totals(tab) == new_planner_totals
 }
 
 test "a tab that missed another's change doesn't erase it by an edit, Undo or Redo" {

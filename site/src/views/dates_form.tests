@@ -1,19 +1,19 @@
 import json
 import test_tabs { BrowserTab, css, open_tab, wait }
+import ../browsing { Totals, totals }
 import ../rules/plan { Plan }
 import ../rules/samples { planner_with, range }
 
 with test_tabs
 
 fn dates_in(tab: BrowserTab) -> Text { "{tab.value("First day")} {tab.value("Last day")}" }
-fn days_in(tab: BrowserTab) -> Text { tab.texts(css(".totals dd"))[0] }
 
 test "a date that's typed slowly is one change, though the book follows it" {
   tab = open_tab("/")
-  for (on_the_way, days) in [("2027-06-30", "181"), ("2027-06-15", "166"), ("2028-06-15", "532")] {
+  for (on_the_way, days) in [("2027-06-30", 181), ("2027-06-15", 166), ("2028-06-15", 532)] {
     tab.type("Last day", on_the_way)
     wait(1100ms)
-    expect days_in(tab) == days
+    expect totals(tab).days == days
   }
 
   tab.click("Undo")
@@ -44,9 +44,9 @@ table Typed | text: Str {
 }
 
 // All that Ctrl+Z might change, once any pause is over.
-fn settled(tab: BrowserTab) -> (Text, List<Text>, Text?) {
+fn settled(tab: BrowserTab) -> (Text, List<Text>, Totals, Text?) {
   wait(1s)
-  (dates_in(tab), tab.texts(css(".alert, .totals dd")), tab.stored(:unsent, "plan"))
+  (dates_in(tab), tab.texts(css(".alert")), totals(tab), tab.stored(:unsent, "plan"))
 }
 
 // Two changes for Undo, and then perhaps a date that's refused, and left in its field.
@@ -101,9 +101,9 @@ test "Ctrl+Shift+Z brings back a date that was taken back, even before the book 
   tab.type("Last day", "2027-10-31")
   wait(each(0ms, 1100ms))
   tab.press("ctrl+z")
-  expect days_in(tab) == "365"
+  expect totals(tab).days == 365
   tab.press("ctrl+shift+z")
-  expect dates_in(tab) == "2027-01-01 2027-10-31" and days_in(tab) == "304"
+  expect dates_in(tab) == "2027-01-01 2027-10-31" and totals(tab).days == 304
   tab.press("ctrl+z")
   expect dates_in(tab) == "2027-01-01 2027-12-31" and tab.is_disabled("Undo")
 }

@@ -1,12 +1,8 @@
-import test_tabs { BrowserTab, css, open_tab }
+import test_tabs { css, open_tab }
+import ../browsing { open_file }
 import ../rules/samples { autumn_break, busy_day, once, piano, planner_with, thanksgiving }
 
 with test_tabs
-
-fn open_file(tab: BrowserTab, name: Str, text: Str) {
-  tab.add_file(name, "application/json", text.bytes)
-  tab.type("Open a copy", name)
-}
 
 test "a downloaded copy brings a design back after starting over" {
   tab = open_tab("/")
@@ -16,7 +12,7 @@ test "a downloaded copy brings a design back after starting over" {
   tab.click("Start over")
   tab.click("Replace it")
   expect tab.value("Cover title") == "My Planner" and tab.value("First day") == "2027-01-01"
-  open_file(tab, "mine.json", tab.downloads()[0].text())
+  open_file(tab, tab.downloads()[0].text(), name: "mine.json")
   expect tab.texts(css(".text-year, .text-title")) == ["2028", "Allotment"]
   tab.click("Undo")
   expect tab.value("Cover title") == "My Planner"
@@ -25,30 +21,30 @@ test "a downloaded copy brings a design back after starting over" {
 test "a file whose weeks would lose a day is refused" {
   tab = open_tab("/")
   tab.click("Download a copy")
-  open_file(tab, "six.json", tab.downloads()[0].text().replace(`{"day":6}`, `"notes"`))
+  open_file(tab, tab.downloads()[0].text().replace(`{"day":6}`, `"notes"`), name: "six.json")
   expect tab.has_text(css(".toast"), "nothing has changed") and tab.is_disabled("Undo")
 }
 
 test "a file whose entry ends before it starts is refused, and nothing changes" {
   text = json.encode(planner_with([once("Dentist", "2027-03-03", at: "08:00-08:30")]))
   tab = open_tab("/")
-  open_file(tab, "bad.json", text.replace(`"end":510`, `"end":450`))
+  open_file(tab, text.replace(`"end":510`, `"end":450`), name: "bad.json")
   expect tab.has_text(css(".toast"), "nothing has changed") and tab.is_disabled("Undo")
-  open_file(tab, "good.json", text)
+  open_file(tab, text, name: "good.json")
   expect not tab.is_disabled("Undo")
 }
 
 test "times, dates and breaks come back whole after a reload, and from a downloaded copy" {
   design = planner_with(busy_day + [piano, autumn_break, thanksgiving])
   tab = open_tab("/")
-  open_file(tab, "school.json", json.encode(design))
+  open_file(tab, json.encode(design), name: "school.json")
   tab.reload()
   tab.click("Download a copy")
   copied = tab.downloads()[0].text()
   expect json.decode<Plan>(copied) == design
   tab.click("Start over")
   tab.click("Replace it")
-  open_file(tab, "copy.json", copied)
+  open_file(tab, copied, name: "copy.json")
   tab.click("Entries")
   tab.click("Turn to Vet")
   expect tab.texts(css(".times"))[5..] == ["12 times", "12 times", "1 time"]

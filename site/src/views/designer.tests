@@ -1,7 +1,6 @@
-import json
 import test_tabs { BrowserTab, css, open_blank_tab, open_tab }
+import ../browsing { saved_plan }
 import ../rules/frame { Frame }
-import ../rules/plan { Plan }
 
 with test_tabs
 
@@ -13,9 +12,7 @@ fn open_designer() -> BrowserTab {
 }
 
 // The saved frames of the weekly layout, whose first seven are the days.
-fn frames(tab: BrowserTab) -> List<Frame> {
-  json.decode<Plan>(tab.stored(:unsent, "plan") else "").weekly.blocks.map(it => it.frame)
-}
+fn frames(tab: BrowserTab) -> List<Frame> { saved_plan(tab).weekly.blocks.map(it => it.frame) }
 
 // Pulls Monday's bottom corner down by some rows, and keeps hold of it. Monday has four rows.
 fn stretch_monday(tab: BrowserTab, rows: F64) {

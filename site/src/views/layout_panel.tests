@@ -1,4 +1,5 @@
 import test_tabs { BrowserTab, css, open_tab }
+import ../browsing { totals }
 
 with test_tabs
 
@@ -9,13 +10,11 @@ fn open_layout(section: Str) -> BrowserTab {
   tab
 }
 
-fn page_total(tab: BrowserTab) -> Text { tab.texts(css(".totals dd"))[3] }
-
 test "one-page weeks shorten the book, and the months still start on the left" {
   tab = open_layout("Weekly")
   tab.click("Compact")
   expect tab.texts(css(".text-date")) == ["4", "5", "6", "7", "8", "9", "10"]
-  expect page_total(tab) == "84"
+  expect totals(tab).pages == 84
   tab.click("Book")
   expect tab.texts(css(".left a")) == ["p. 6", "p. 7", "p. 8", "p. 9", "p. 10", "February p. 12"]
 }
@@ -29,10 +28,10 @@ test "a week can't drop a page that has days on it" {
 
 test "daily pages can be designed before they're in the book" {
   tab = open_layout("Daily")
-  expect tab.texts(css(".text-title")) == ["Friday 8"] and page_total(tab) == "136"
+  expect tab.texts(css(".text-title")) == ["Friday 8"] and totals(tab).pages == 136
   tab.click("Two facing pages")
   tab.click("Put daily pages in the book")
-  expect page_total(tab) == "864"
+  expect totals(tab).pages == 864
 }
 
 test "a block that's added and labeled is on every week, until it's removed" {

@@ -1,5 +1,5 @@
-import json
 import test_tabs { BrowserTab, css, open_tab, role, wait }
+import ../browsing { save_in_another_tab }
 import ../rules/plan { Plan }
 import ../rules/samples { busy_day, once, planner_with, range }
 import ../rules/templates { templates }
@@ -69,7 +69,7 @@ test "the dialog names the paper to load, and the edge to flip it on" {
 // Opens the dialog on a design, and gives it time to go through the pages.
 fn asked_to_print(design: Plan) -> BrowserTab {
   tab = open_tab("/")
-  tab.store(:unsent, "plan", json.encode(design))
+  save_in_another_tab(tab, design)
   tab.click("Print…")
   wait(1s)
   tab
@@ -82,8 +82,7 @@ test "the dialog says nothing of counted entries until there are some" {
   tab = asked_to_print(timetable)
   expect tab.count(role(:dialog)) == 1 and tab.count(css(".crowded")) == 0
 
-  // Another tab changes the design while the dialog is open.
-  tab.store(:unsent, "plan", json.encode(journal))
+  save_in_another_tab(tab, journal)
   wait(1s)
   expect tab.texts(css(".crowded p"))
     == ["1 page has entries that are only counted, as in “+2 more”."]
@@ -298,17 +297,13 @@ test "the warning counts only the chosen pages, and turns to the first of those"
 // This book has 12 pages.
 const fortnight = Plan { ..planner_with([]), range: range("2027-05-24", "2027-06-06") }
 
-fn change_in_another_tab(tab: BrowserTab, design: Plan) {
-  tab.store(:unsent, "plan", json.encode(design))
-}
-
 test "when another tab changes the book, “To page” follows it until it's typed in" {
   tab = asked_to_print(fortnight)
   expect choice_in(tab) == ("1", "12")
-  change_in_another_tab(tab, planner_with([]))
+  save_in_another_tab(tab, planner_with([]))
   expect choice_in(tab) == ("1", "136")
   tab.type("To page", "100")
-  change_in_another_tab(tab, fortnight)
+  save_in_another_tab(tab, fortnight)
   expect choice_in(tab) == ("1", "100") and tab.is_disabled("Print or save as PDF")
   expect tab.texts(css("dialog [role=alert]"))
     == ["“To page” has to be a page of the book, from 1 to 12."]
@@ -317,7 +312,7 @@ test "when another tab changes the book, “To page” follows it until it's typ
 test "nothing is printed if the design changes just after Print is pressed" {
   tab = choosing("5", "8")
   tab.click("Print or save as PDF")
-  change_in_another_tab(tab, fortnight)
+  save_in_another_tab(tab, fortnight)
   wait(1s)
   expect tab.is_visible("The design has just changed, so nothing was printed.")
   expect tab.count(css(".printout")) == 0
@@ -330,7 +325,7 @@ test "a choice whose printing never began lapses, when its pages go or the dialo
   wait(1s)
   expect tab.count(css(".printed-side")) == 4
   if each(true, false) {
-    change_in_another_tab(tab, fortnight)
+    save_in_another_tab(tab, fortnight)
     expect tab.count(css(".printed-side .sheet")) == 12
   } else {
     tab.click("Print…")

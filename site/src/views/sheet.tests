@@ -1,6 +1,6 @@
 // The proofs and the proofreading end at a page's sketch. This checks that the browser shows it.
-import json
 import test_tabs { BrowserTab, css, open_tab }
+import ../browsing { save_in_another_tab }
 import ../drawing/area { Area }
 import ../drawing/designs { compact_november }
 import ../rules/plan { Paper }
@@ -52,7 +52,7 @@ test "a page shows each text, shape and line of its sketch, in its place" {
 test "an entry of wide letters ends inside its day" {
   (number, letter) = each((17, "W"), (18, "Ж"), (23, "@"))
   tab = open_tab("/")
-  tab.store(:unsent, "plan", json.encode(compact_november([(number, letter.repeat(16))])))
+  save_in_another_tab(tab, compact_november([(number, letter.repeat(16))]))
   tab.click("November 2027")
 
   // The month starts on a Monday, whose column is 20 millimeters from the edge and 16.5 wide.
