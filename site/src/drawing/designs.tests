@@ -1,4 +1,5 @@
 // Designs for tests to generate: any of the book's choices, and templates after a run of edits.
+// `drawn` gives a page of any design.
 import ../rules/arrange { Grip }
 import ../rules/block { Hours, Kind, Options, Ruling, Section }
 import ../rules/calendar { DateRange, Weekday }
@@ -6,8 +7,11 @@ import ../rules/entry { Entry }
 import ../rules/layout { Layout }
 import ../rules/outline { Straddle }
 import ../rules/plan { Paper, Plan }
-import ../rules/samples { date, day, named, timed }
+import ../rules/samples { day, named, new_planner, template_named, timed }
 import ../rules/templates { templates }
+import ./pages { draw_page }
+import ./scene { Scene }
+import ./sketch { Sketch }
 
 pub type Step = Int where -12 <= it <= 12
 
@@ -120,15 +124,16 @@ fn entries_from(first: Int) -> List<Entry> {
 // 2027 on A5 with the Compact month, and just these entries, each on a date in November. That's
 // page 112, and each of its days has five lines.
 pub fn compact_november(entries: [(Int, Str)]) -> Plan {
-  var plan = Plan {
-    ..Plan.starter(date("2027-01-01")),
-    monthly: templates(:monthly)[2].layout,
-    entries: [],
-  }
+  var plan = Plan { ..new_planner(), monthly: template_named(:monthly, "Compact"), entries: [] }
 
   for (number, title) in entries {
     plan.put_entry(none, named(title, :once(day("2027-10-31") + number)))
   }
 
   plan
+}
+
+pub fn drawn(plan: Plan, number: Int) -> Sketch {
+  book = plan.book()
+  draw_page(Scene { plan, book, number })
 }

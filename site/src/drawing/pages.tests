@@ -3,17 +3,11 @@ import ../rules/calendar { DateRange, Weekday, date_of }
 import ../rules/outline { Straddle }
 import ../rules/plan { Plan }
 import ../rules/samples {
-  autumn_break, busy_day, date, day, named, piano, planner_with, range, swimming, thanksgiving,
+  autumn_break, busy_day, day, named, new_planner, piano, planner_with, range, swimming,
+  template_named, thanksgiving,
 }
 import ../rules/templates { templates }
-import ./designs { compact_november }
-
-fn starter() -> Plan { Plan.starter(date("2027-01-01")) }
-
-fn drawn(plan: Plan, number: Int) -> Sketch {
-  book = plan.book()
-  draw_page(Scene { plan, book, number })
-}
+import ./designs { compact_november, drawn }
 
 test "the weekly pages print the range's dates, in order, and no others" (
   start: u8,
@@ -26,7 +20,7 @@ test "the weekly pages print the range's dates, in order, and no others" (
   first = day("2028-03-10") - start / 4
   dates = DateRange { first, last: first + length / 2 }
   plan = Plan {
-    ..starter(),
+    ..new_planner(),
     range: dates,
     first_weekday,
     straddle,
@@ -45,7 +39,7 @@ test "the weekly pages print the range's dates, in order, and no others" (
 }
 
 test "a straddling week names both months, points to both, and has both tabs" {
-  left = drawn(starter(), 38)
+  left = drawn(new_planner(), 38)
   expect left.texts(:title) == ["March – April 2027"]
   expect left.texts(:caption).has("WEEK 13")
   expect left.texts(:reference) == ["March p. 26", "April p. 36"]
@@ -55,22 +49,22 @@ test "a straddling week names both months, points to both, and has both tabs" {
 }
 
 test "May's sixth row points to the week that it shares with June" {
-  (may, june) = (drawn(starter(), 48), drawn(starter(), 58))
+  (may, june) = (drawn(new_planner(), 48), drawn(new_planner(), 58))
   expect may.texts(:title) == ["May"] and june.texts(:title) == ["June"]
   expect may.texts(:reference)[..6] == ["p. 46", "p. 50", "p. 52", "p. 54", "p. 56", "p. 60"]
   expect june.texts(:reference)[0] == "p. 60"
-  expect drawn(starter(), 60).texts(:date) == ["31", "1", "2"]
+  expect drawn(new_planner(), 60).texts(:date) == ["31", "1", "2"]
 }
 
 test "days before the range are undated, and have no habit rings" {
-  left = drawn(starter(), 6)
+  left = drawn(new_planner(), 6)
   expect left.texts(:date).is_empty() and left.texts(:outside) == ["MONDAY", "TUESDAY", "WEDNESDAY"]
   expect left.texts(:quiet) == ["F", "S", "S"]
-  expect drawn(starter(), 7).texts(:entry) == ["New Year's Day", "Water the plants"]
+  expect drawn(new_planner(), 7).texts(:entry) == ["New Year's Day", "Water the plants"]
 }
 
 test "a day that's ruled in hours has two lines for its entries" {
-  var plan = Plan { ..starter(), weekly: templates(:weekly)[1].layout }
+  var plan = Plan { ..new_planner(), weekly: template_named(:weekly, "Columns") }
   plan.put_entry(none, named("Gym", :weekly(:friday)))
   expect drawn(plan, 7).texts(:entry) == ["New Year's Day", "Gym", "Water the plants"]
   plan.put_entry(none, named("Rent", :monthly_date(1)))
@@ -78,7 +72,7 @@ test "a day that's ruled in hours has two lines for its entries" {
 }
 
 test "a daily page and its week point to each other" {
-  plan = Plan { ..starter(), range: range("2027-01-28", "2027-01-30"), has_days: true }
+  plan = Plan { ..new_planner(), range: range("2027-01-28", "2027-01-30"), has_days: true }
   expect drawn(plan, 7).texts(:reference) == ["p. 8", "p. 9", "p. 10", "January p. 4"]
   friday = drawn(plan, 9)
   expect friday.texts(:title) == ["Friday 29"] and friday.texts(:entry) == ["Payday"]
@@ -88,9 +82,9 @@ test "a daily page and its week point to each other" {
 
 test "a month lists its entries, and its habit grid has a column for each day" {
   plan = Plan {
-    ..starter(),
+    ..new_planner(),
     range: range("2028-02-01", "2028-03-31"),
-    monthly: templates(:monthly)[1].layout,
+    monthly: template_named(:monthly, "With habits"),
   }
 
   right = drawn(plan, 5)
@@ -100,26 +94,26 @@ test "a month lists its entries, and its habit grid has a column for each day" {
 }
 
 test "the cover has the title, the dates and a dot for each day, but no page number" {
-  cover = drawn(Plan { ..starter(), range: range("2027-09-01", "2028-08-31") }, 1)
+  cover = drawn(Plan { ..new_planner(), range: range("2027-09-01", "2028-08-31") }, 1)
   expect cover.labels.map(it => it.text) == ["2027–2028", "My Planner", "1 Sep 2027 – 31 Aug 2028"]
   expect cover.shapes.count(it => it.paint != :wash) == 366
 }
 
 test "a long title is printed whole" {
   title = "The Donaudampfschifffahrtsgesellschaft choir and its year"
-  expect drawn(Plan { ..starter(), title }, 1).texts(:title).join(" ") == title
+  expect drawn(Plan { ..new_planner(), title }, 1).texts(:title).join(" ") == title
 }
 
 test "a title with no spaces is printed whole, and no smaller than the dates" {
   title = "令和九年度東京都立青山高等学校二年三組山田太郎の学習計画と部活動の記録手帳"
-  cover = drawn(Plan { ..starter(), title }, 1)
+  cover = drawn(Plan { ..new_planner(), title }, 1)
   expect cover.texts(:title).join("") == title
   expect cover.labels.all(it => it.size >= Style.subtitle.size)
 }
 
 test "a title of ordinary words keeps its lines and their sizes" {
   title = "Anna and Tom's family planner for the school year, with clubs, lessons and trips"
-  lines = drawn(Plan { ..starter(), title }, 1).labels.filter(it => it.style == :title)
+  lines = drawn(Plan { ..new_planner(), title }, 1).labels.filter(it => it.style == :title)
   expect lines.map(it => "{it.size.to_fixed(3)} {it.text}") == [
     "7.584 Anna and Tom's family",
     "7.525 planner for the school year,",
@@ -128,7 +122,7 @@ test "a title of ordinary words keeps its lines and their sizes" {
 }
 
 test "the overview has six months to a page" {
-  plan = Plan { ..starter(), range: range("2027-09-01", "2028-03-05") }
+  plan = Plan { ..new_planner(), range: range("2027-09-01", "2028-03-05") }
   expect drawn(plan, 2).texts(:title) == ["September 2027 – February 2028"]
   expect drawn(plan, 3).texts(:caption) == ["AT A GLANCE", "MARCH"]
   expect drawn(plan, 3).texts(:reference) == ["p. 68", "p. 70"]
@@ -136,7 +130,7 @@ test "the overview has six months to a page" {
 
 test "a one-day book at either end of the allowed years can be drawn" {
   only = each("1900-01-01", "2999-12-31")
-  plan = Plan { ..starter(), range: range(only, only), first_weekday: :sunday, has_days: true }
+  plan = Plan { ..new_planner(), range: range(only, only), first_weekday: :sunday, has_days: true }
   dates = List.filled_by(plan.book().pages.size, i => drawn(plan, i + 1).texts(:date).size)
 
   // The date is once on its month's calendar, and once on its week.
@@ -144,20 +138,20 @@ test "a one-day book at either end of the allowed years can be drawn" {
 }
 
 test "a calendar's days point to their own daily pages" {
-  plan = Plan { ..starter(), range: range("2027-01-28", "2027-01-30"), has_days: true }
+  plan = Plan { ..new_planner(), range: range("2027-01-28", "2027-01-30"), has_days: true }
   expect drawn(plan, 5).labels.filter(it => it.style is :date | :reference).map(it => it.text)
     == ["29", "p. 9", "30", "p. 10"]
 }
 
 test "a week that straddles two years names both" {
-  plan = Plan { ..starter(), range: range("2027-12-31", "2028-01-01") }
+  plan = Plan { ..new_planner(), range: range("2027-12-31", "2028-01-01") }
   expect drawn(plan, 6).texts(:title) == ["December 2027 – January 2028"]
   expect drawn(plan, 6).texts(:reference) == ["December p. 4", "January p. 8"]
 }
 
 // Where the first label of a style is, in whole millimeters.
 fn position(number: Int, style: Style) -> (F64, F64) {
-  labels = drawn(starter(), number).labels
+  labels = drawn(new_planner(), number).labels
   label = labels.first_where(it => it.style == style) else panic("none")
   (label.x().floor(), label.baseline().floor())
 }
@@ -171,8 +165,8 @@ test "page numbers and tabs are at the outer edges, and the wider margin is at t
 }
 
 test "each month's tab is a step below the last one's" {
-  book = starter().book()
-  starts = starter().range.months().filter_map(month => book.page_of(:month(month)))
+  book = new_planner().book()
+  starts = new_planner().range.months().filter_map(month => book.page_of(:month(month)))
   heights = starts.map(number => position(number, :tab).1)
   for index in 1..12 { expect heights[index] >= heights[index - 1] + 15.0 }
 }
@@ -185,19 +179,19 @@ fn tab_step(plan: Plan, year: Int, number: Int) -> Int {
 }
 
 test "a school year's tabs start at the top, and so does its thirteenth month" {
-  plan = Plan { ..starter(), range: range("2027-09-01", "2028-12-31") }
+  plan = Plan { ..new_planner(), range: range("2027-09-01", "2028-12-31") }
   expect tab_step(plan, 2027, 9) == 0 and tab_step(plan, 2028, 1) == 4
   expect tab_step(plan, 2028, 8) == 11 and tab_step(plan, 2028, 9) == 0
-  for number in 1..=12 { expect tab_step(starter(), 2027, number) == number - 1 }
+  for number in 1..=12 { expect tab_step(new_planner(), 2027, number) == number - 1 }
 }
 
 test "the cover has no dots for the days outside the range" {
-  cover = drawn(Plan { ..starter(), range: range("2027-01-29", "2027-02-01") }, 1)
+  cover = drawn(Plan { ..new_planner(), range: range("2027-01-29", "2027-02-01") }, 1)
   expect cover.shapes.map(it => it.paint) == [:wash, :tint, :solid, :solid, :tint]
 }
 
 test "a notes page is dotted" {
-  last = drawn(starter(), 136)
+  last = drawn(new_planner(), 136)
   expect last.texts(:caption) == ["NOTES"] and last.strokes.count(it => it.pen == :dots) == 36
 }
 
@@ -247,7 +241,7 @@ test "a break is on each of its days in the calendars and the weeks, and once in
   plan = Plan {
     ..planner_with([autumn_break]),
     range: range("2027-10-01", "2027-11-30"),
-    monthly: templates(:monthly)[1].layout,
+    monthly: template_named(:monthly, "With habits"),
   }
 
   twelve: List<Int> = [1, 2, 3, 4, 5, 25, 26, 27, 28, 29, 30, 31]
@@ -281,7 +275,7 @@ test "a day lists its untimed entries, and then the timed ones by start" {
   plan = planner_with(busy_day)
   in_order: List<Text> = ["Bins", "Rent", "09:00 Vet", "09:00 Bank", "17:00 Piano"]
   expect drawn(plan, 95).texts(:entry) == in_order and drawn(plan, 90).texts(:entry) == in_order
-  journal = Plan { ..plan, has_days: true, daily: templates(:daily)[1].layout }
+  journal = Plan { ..plan, has_days: true, daily: template_named(:daily, "Journal") }
   expect drawn(journal, 383).texts(:entry) == ["Bins", "Rent", "09:00 Vet", "+2 more"]
 }
 

@@ -4,19 +4,12 @@ import ../rules/entry { Entry }
 import ../rules/frame { Frame }
 import ../rules/layout { Layout }
 import ../rules/plan { Plan }
-import ../rules/samples { busy_day, day, once, planner_with, swimming }
-import ../rules/templates { templates }
-import ./pages { draw_page }
-import ./scene { Scene }
+import ../rules/samples { busy_day, day, once, planner_with, swimming, template_named }
+import ./designs { drawn }
 import ./sketch { Sketch }
 
-fn drawn(plan: Plan, number: Int) -> Sketch {
-  book = plan.book()
-  draw_page(Scene { plan, book, number })
-}
-
 fn in_columns(entries: [Entry]) -> Plan {
-  Plan { ..planner_with(entries), weekly: templates(:weekly)[1].layout }
+  Plan { ..planner_with(entries), weekly: template_named(:weekly, "Columns") }
 }
 
 // Each line of an entry, after the hour that it's beside, or after "list" if there's none.
@@ -70,7 +63,7 @@ test "a ruler takes the entries that start within its hours, and its shades stop
 test "a row of two hours holds both" {
   plan = Plan {
     ..planner_with([once("Vet", "2027-09-09", at: "08:59")]),
-    weekly: templates(:weekly)[2].layout.with_options(0, Options { ruling: :hours }),
+    weekly: template_named(:weekly, "Compact").with_options(0, Options { ruling: :hours }),
   }
 
   page = drawn(plan, plan.book().page_of(:week(day("2027-09-06"))) else panic("no such week"))

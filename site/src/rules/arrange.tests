@@ -1,4 +1,5 @@
 import ./block { Section }
+import ./samples { template_named }
 import ./templates { templates }
 
 fn notes(frames: [Frame]) -> Layout {
@@ -42,7 +43,7 @@ test "a new block takes the largest gap, or else half of a notes area" {
   expect frames(with_new(notes([Frame(0, 4, 12, 4)]), :hours))[1] == Frame(0, 8, 12, 10)
   expect frames(with_new(notes([Frame(0, 0, 12, 18)]), :hours))
     == [Frame(0, 0, 12, 9), Frame(0, 9, 12, 9)]
-  expect with_new(templates(:weekly)[0].layout, :small_month) fails Refusal.no_room
+  expect with_new(template_named(:weekly, "Boxes"), :small_month) fails Refusal.no_room
 }
 
 test "a new block takes its room from the notes, even if another block is larger" {

@@ -1,4 +1,5 @@
 import ./frame { Frame }
+import ./samples { template_named }
 import ./templates { templates }
 
 fn notes_at(frame: Frame) -> Block { Block { kind: :notes, frame } }
@@ -22,26 +23,26 @@ test "a block has to fit on one of the layout's pages" {
 }
 
 test "a week can't lose a day, or a month its calendar" {
-  week = templates(:weekly)[0].layout
+  week = template_named(:weekly, "Boxes")
   expect week.without(each(0..7)) fails Refusal.required
   expect week.with_spread(false) fails Refusal.second_page
   expect week.without(7).blocks.size == 11
   expect week.without(9).blocks == week.blocks.filter(it => it.options.label != "To do")
-  expect templates(:monthly)[0].layout.without(1) fails Refusal.required
+  expect template_named(:monthly, "Wide calendar").without(1) fails Refusal.required
 }
 
 test "a saved week that has a day twice isn't read" {
-  saved = json.encode(templates(:weekly)[0].layout)
+  saved = json.encode(template_named(:weekly, "Boxes"))
   expect saved.contains(`{"day":6}`)
   expect json.try_decode<Layout>(saved.replace(`{"day":6}`, `{"day":5}`)) is none
 }
 
 test "going back to one page keeps the blocks on the first" {
-  month = templates(:monthly)[1].layout.with_spread(false)
+  month = template_named(:monthly, "With habits").with_spread(false)
   expect month.blocks.map(it => it.kind) == [:heading, :calendar]
 }
 
 test "one day's options go to all seven, and to nothing else" {
-  week = templates(:weekly)[0].layout.with_options(2, Options { ruling: :squares })
+  week = template_named(:weekly, "Boxes").with_options(2, Options { ruling: :squares })
   expect week.blocks.all(it => (it.options.ruling == :squares) == (it.kind is :day(_)))
 }

@@ -1,8 +1,11 @@
-// Short ways for tests to write their dates and entries.
+// Short ways for tests to write their dates, entries and layouts.
 import time { Date, TimeOfDay }
+import ./block { Section }
 import ./calendar { DateRange, Day }
 import ./entry { Entry, Repeat }
+import ./layout { Layout }
 import ./plan { Plan }
+import ./templates { templates }
 import ./times { Minute, Times }
 
 pub fn date(text: Str) -> Date { Date.parse(text) else panic("that isn't a date") }
@@ -34,9 +37,16 @@ pub fn several_days(title: Str, from: Str, to: Str) -> Entry {
   Entry { id: 0, title, repeat: :several_days, first_day: day(from), last_day: day(to) }
 }
 
+// The layout of the template that has this name in the Layouts panel.
+pub fn template_named(section: Section, name: Str) -> Layout {
+  templates(section).first_where(it => it.name == name)?.layout else panic("no such template")
+}
+
+pub fn new_planner() -> Plan { Plan.starter(date("2027-01-01")) }
+
 // A new planner for 2027, with these entries in place of its own.
 pub fn planner_with(entries: [Entry]) -> Plan {
-  var plan = Plan { ..Plan.starter(date("2027-01-01")), entries: [] }
+  var plan = Plan { ..new_planner(), entries: [] }
   for entry in entries { plan.put_entry(none, entry) }
   plan
 }

@@ -5,8 +5,7 @@ import ../browsing { open_file, save_in_another_tab, saved_plan }
 import ../rules/block { Options }
 import ../rules/calendar
 import ../rules/entry { Entry }
-import ../rules/samples { date, day, named, range }
-import ../rules/templates { templates }
+import ../rules/samples { date, day, named, range, template_named }
 
 with test_tabs
 
@@ -95,8 +94,8 @@ fn use_control(tab: BrowserTab, control: Control) {
 // Changes every part of the plan that those controls reach.
 fn rework(edit plan: Plan) {
   (plan.range, plan.paper, plan.title) = (range("2028-02-01", "2028-02-29"), :letter, "Theirs")
-  plan.set_layout(templates(:weekly)[1].layout)
-  plan.set_layout(templates(:daily)[1].layout)
+  plan.set_layout(template_named(:weekly, "Columns"))
+  plan.set_layout(template_named(:daily, "Journal"))
   plan.entries = plan.entries.map(it => Entry { ..it, title: "Their {it.title}" })
 }
 
@@ -249,7 +248,7 @@ const earlier_entries = [
 ]
 
 test "a design from before entries had times opens, and prints as it did" {
-  columns = templates(:weekly)[1].layout
+  columns = template_named(:weekly, "Columns")
   text = json.encode(Plan { ..Plan.starter(date("2027-01-01")), weekly: columns, entries: [] })
     .replace(`"entries":[]`, "\"entries\":[{earlier_entries.join(",")}]")
   tab = open_tab("/")

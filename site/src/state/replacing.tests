@@ -4,8 +4,7 @@ import test_tabs { BrowserTab, css, open_tab }
 import ../browsing { open_file, save_in_another_tab, saved_plan }
 import ../rules/block { Options }
 import ../rules/plan { Plan }
-import ../rules/samples { date }
-import ../rules/templates { templates }
+import ../rules/samples { date, template_named }
 
 with test_tabs
 
@@ -103,7 +102,8 @@ type Control = start_over | open_copy | template | one_page
 // change to undo. Then it goes to the tool that has the control.
 fn ready_for(control: Control) -> BrowserTab {
   var mine = Plan.starter(date("2027-03-01"))
-  mine.set_layout(templates(:daily)[2].layout.with_options(4, Options { label: "Dreams" }))
+  mine.set_layout(template_named(:daily, "Room to think")
+    .with_options(4, Options { label: "Dreams" }))
   tab = open_tab("/")
   save_in_another_tab(tab, mine)
   for label in ["Layouts", "Daily", "Notes: Dreams block"] { tab.click(label) }

@@ -1,8 +1,7 @@
 import test_tabs { BrowserTab, css, open_tab, role, wait }
 import ../browsing { save_in_another_tab }
 import ../rules/plan { Plan }
-import ../rules/samples { busy_day, once, planner_with, range }
-import ../rules/templates { templates }
+import ../rules/samples { busy_day, once, planner_with, range, template_named }
 
 with test_tabs
 
@@ -76,7 +75,7 @@ fn asked_to_print(design: Plan) -> BrowserTab {
 }
 
 const timetable = Plan { ..planner_with(busy_day), has_days: true }
-const journal = Plan { ..timetable, daily: templates(:daily)[1].layout }
+const journal = Plan { ..timetable, daily: template_named(:daily, "Journal") }
 
 test "the dialog says nothing of counted entries until there are some" {
   tab = asked_to_print(timetable)
@@ -103,7 +102,7 @@ test "the warning's button opens the book at that page, whatever was in its plac
 }
 
 test "a crowded row counts as a crowded list does, and the button goes to the first page" {
-  var design = Plan { ..journal, weekly: templates(:weekly)[1].layout }
+  var design = Plan { ..journal, weekly: template_named(:weekly, "Columns") }
   design.put_entry(none, once("Tax", "2027-09-09", at: "09:45"))
   tab = asked_to_print(design)
   expect tab.texts(css(".crowded > *"))
@@ -274,7 +273,7 @@ test "the browser's own Print command ignores a choice that's still in the dialo
 }
 
 test "the warning counts only the chosen pages, and turns to the first of those" {
-  var design = Plan { ..planner_with([]), weekly: templates(:weekly)[1].layout }
+  var design = Plan { ..planner_with([]), weekly: template_named(:weekly, "Columns") }
   for day in ["2027-03-03", "2027-09-09"] {
     for title in ["Vet", "Bank", "Tax"] { design.put_entry(none, once(title, day, at: "09:00")) }
   }
