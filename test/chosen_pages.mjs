@@ -4,7 +4,9 @@
 import assert from "node:assert/strict";
 import { withSite } from "./support/chromium.mjs";
 import { readPdf } from "./support/pdf.mjs";
-import { chooseDates, click, confirmPrinting, foliosOn, type } from "./support/planner.mjs";
+import {
+  chooseDates, choosePrinting, click, confirmPrinting, foliosOn,
+} from "./support/planner.mjs";
 
 const blank = null;
 const numbers = (first, last) => Array.from({ length: last - first + 1 }, (_, i) => first + i);
@@ -12,11 +14,8 @@ const numbers = (first, last) => Array.from({ length: last - first + 1 }, (_, i)
 // An A5 page is 148 millimeters wide, and two of them are centered on 297.
 const halves = [0.5, 148.5];
 
-async function print(tab, format, first, last) {
-  await click(tab, "Print…");
-  await type(tab, "From page", `${first}`);
-  await type(tab, "To page", `${last}`);
-  await click(tab, format);
+async function printAndCheckSheets(tab, format, first, last) {
+  await choosePrinting(tab, format, first, last);
   const count = await tab.run(() => document.querySelector(".choice :checked + * small").innerText);
   const sides = await confirmPrinting(tab);
   assert.equal(Math.ceil(sides.length / 2), parseInt(count), `the sheets for ${first} to ${last}`);
@@ -34,7 +33,7 @@ function assertSameTexts(found, wanted, what) {
 }
 
 async function checkInOrder(tab, book, first, last, wanted) {
-  const sides = await print(tab, "Pages in order", first, last);
+  const sides = await printAndCheckSheets(tab, "Pages in order", first, last);
   assert.equal(sides.length, wanted.length);
   sides.forEach((side, i) => {
     const { texts, links } = wanted[i] === blank ? { texts: [], links: [] } : book[wanted[i] - 1];
@@ -47,7 +46,7 @@ async function checkInOrder(tab, book, first, last, wanted) {
 }
 
 async function checkFolded(tab, book, first, last, wanted) {
-  const sides = await print(tab, "Folded booklets", first, last);
+  const sides = await printAndCheckSheets(tab, "Folded booklets", first, last);
   assert.equal(sides.length, wanted.length);
   sides.forEach((side, i) => {
     const texts = wanted[i].flatMap((page, half) =>
@@ -77,7 +76,7 @@ async function checkYear(tab) {
 async function checkLongestBook(tab) {
   await chooseDates(tab, "2027-01-01", "2029-12-31");
   await click(tab, "Daily pages");
-  const sides = await print(tab, "Pages in order", 1600, 1648);
+  const sides = await printAndCheckSheets(tab, "Pages in order", 1600, 1648);
   const folios = sides.map((side) => foliosOn(side).map((it) => Number(it.text)));
   assert.deepEqual(folios, [[], ...numbers(1600, 1648).map((it) => [it])]);
 }

@@ -5,7 +5,7 @@ import { isDeepStrictEqual } from "node:util";
 import { withSite } from "./support/chromium.mjs";
 import { clickOn, press } from "./support/hands.mjs";
 import { readPdf } from "./support/pdf.mjs";
-import { chooseDates, click, confirmPrinting, type } from "./support/planner.mjs";
+import { chooseDates, click, printAs } from "./support/planner.mjs";
 
 const [a5, a4] = ["148x210", "297x210"];
 const sizesOf = (sides) => sides.map((it) => `${Math.round(it.width)}x${Math.round(it.height)}`);
@@ -27,20 +27,12 @@ async function failToSave(tab) {
   await tab.waitUntil(showsNotice, "couldn't be saved");
 }
 
-async function print(tab, format, first, last) {
-  await click(tab, "Print…");
-  await type(tab, "From page", `${first}`);
-  await type(tab, "To page", `${last}`);
-  await click(tab, format);
-  return confirmPrinting(tab);
-}
-
 async function checkFailedSave(tab) {
   await chooseDates(tab, "2027-01-01", "2027-12-31");
   await failToSave(tab);
-  assert.deepEqual(sizesOf(await print(tab, "Pages in order", 89, 100)), Array(12).fill(a5));
-  assert.deepEqual(sizesOf(await print(tab, "Folded booklets", 89, 100)), Array(6).fill(a4));
-  assert.deepEqual(sizesOf(await print(tab, "Pages in order", 1, 136)), Array(136).fill(a5));
+  assert.deepEqual(sizesOf(await printAs(tab, "Pages in order", 89, 100)), Array(12).fill(a5));
+  assert.deepEqual(sizesOf(await printAs(tab, "Folded booklets", 89, 100)), Array(6).fill(a4));
+  assert.deepEqual(sizesOf(await printAs(tab, "Pages in order", 1, 136)), Array(136).fill(a5));
   assert.deepEqual(sizesOf(readPdf(await tab.printToPdf())), Array(136).fill(a5));
   await tab.waitUntil(showsNotice, "couldn't be saved");
 }
@@ -92,7 +84,7 @@ async function printoutsAfter(tab, disturb) {
   const printouts = [readPdf(await tab.printToPdf())];
   if (await tab.run(() => document.querySelector("dialog") !== null)) await click(tab, "Cancel");
   for (const format of ["Pages in order", "Folded booklets"]) {
-    printouts.push(await print(tab, format, 4, 9));
+    printouts.push(await printAs(tab, format, 4, 9));
   }
 
   const wordsOn = (side) => side.texts.map((it) => it.text).join(" ");

@@ -48,8 +48,19 @@ export async function confirmPrinting(tab) {
   return readPdf(await tab.printToPdf());
 }
 
-export async function printAs(tab, format) {
-  for (const label of ["Print…", format]) await click(tab, label);
+// Opens the print dialog and fills it in. With no first and last page, it keeps the whole book.
+export async function choosePrinting(tab, format, first, last) {
+  await click(tab, "Print…");
+  if (first !== undefined) {
+    await type(tab, "From page", `${first}`);
+    await type(tab, "To page", `${last}`);
+  }
+
+  await click(tab, format);
+}
+
+export async function printAs(tab, format, first, last) {
+  await choosePrinting(tab, format, first, last);
   return confirmPrinting(tab);
 }
 
