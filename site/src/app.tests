@@ -36,6 +36,15 @@ test "the first page lies alone on the right, and the last on the left" {
   expect tab.texts(css(".left .text-folio")) == ["136"] and tab.is_disabled("Next pages")
 }
 
+test "a book that shrinks while it's open at the back opens at its new last page" {
+  tab = open_tab("/")
+  tab.click("December 2027")
+  tab.click("3 months")
+  expect tab.texts(css(".text-folio")) == ["40"]
+  tab.click("All pages")
+  expect tab.texts(css(".miniature[aria-current=true] .text-folio")) == ["40"]
+}
+
 test "all the pages can be seen at once, and choosing some opens the book there" {
   tab = open_tab("/")
   tab.click("April 2027")

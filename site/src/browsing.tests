@@ -1,6 +1,6 @@
 // What page tests in several files do in a tab, or read from it.
 import json
-import test_tabs { BrowserTab, css }
+import test_tabs { BrowserTab, css, open_tab }
 import ./rules/plan { Plan }
 
 pub fn saved_plan(tab: BrowserTab) -> Plan {
@@ -26,4 +26,12 @@ pub fn totals(tab: BrowserTab) -> Totals {
   figures = tab.texts(css(".totals dd")).map(it => it.to_int() else panic("that isn't a number"))
   [days, weeks, months, pages] = figures else panic("there are four totals")
   Totals { days, weeks, months, pages }
+}
+
+// Opens a tab that has saved a plan, at one of its tools.
+pub fn open_tool(name: Str) -> BrowserTab {
+  tab = open_tab("/")
+  tab.click("3 months")
+  tab.click(name)
+  tab
 }

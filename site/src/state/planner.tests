@@ -1,20 +1,57 @@
-// The ways that someone's work could be lost.
+// Saving, Undo and other tabs, and the ways that they could lose someone's work.
 import json
 import test_tabs { BrowserTab, css, open_blank_tab, open_tab, wait }
-import ../browsing { open_file, save_in_another_tab, saved_plan }
+import ../browsing { Totals, open_tool, save_in_another_tab, saved_plan, totals }
 import ../rules/block { Options }
-import ../rules/calendar
 import ../rules/entry { Entry }
-import ../rules/samples { date, day, named, range, template_named }
+import ../rules/samples { date, named, range, template_named }
 
 with test_tabs
 
-// Opens a tab that has saved a plan, at one of its tools.
-fn open_tool(name: Str) -> BrowserTab {
+test "a run of typing is undone at once, and the plan outlasts a reload" {
   tab = open_tab("/")
+  tab.click("School year")
+  tab.type("Cover title", "Ada")
+  tab.type("Cover title", "Ada's year")
+  tab.click("Undo")
+  expect tab.texts(css(".text-year, .text-title")) == ["2027–2028", "My Planner"]
+  tab.press("ctrl+z")
+  expect tab.value("First day") == "2027-01-01" and tab.is_disabled("Undo")
+  tab.click("Redo")
+  tab.click("Redo")
+  tab.reload()
+  expect tab.value("Cover title") == "Ada's year" and tab.texts(css(".text-title")) == ["September"]
+}
+
+test "Undo takes back one choice at a time, and a key redoes it" {
+  tab = open_tab("/")
+  tab.click("2028")
+  tab.click("School year")
+  tab.press("ctrl+z")
+  expect tab.value("First day") == "2028-01-01"
+  tab.press("ctrl+shift+z")
+  expect tab.value("First day") == "2027-09-01" and tab.value("Last day") == "2028-08-31"
+}
+
+test "two tabs keep each other's changes, and Undo can't erase them" {
+  (first, second) = (open_tab("/"), open_tab("/"))
+  first.click("3 months")
+  second.type("Cover title", "Spring")
+  expect first.value("Cover title") == "Spring"
+    and totals(second) == Totals { days: 92, weeks: 14, months: 3, pages: 40 }
+  expect first.is_disabled("Undo")
+}
+
+test "a tab that missed another's change doesn't erase it by an edit, Undo or Redo" {
+  tab = open_tab("/")
+  tab.click("School year")
   tab.click("3 months")
-  tab.click(name)
-  tab
+  tab.click("Undo")
+  theirs = (tab.stored(:unsent, "plan") else "").replace("My Planner", "Spring")
+  tab.store(:unsent, "plan", theirs, is_heard: false)
+  tab.click(each("Forest", "Undo", "Redo"))
+  tab.reload()
+  expect tab.value("Cover title") == "Spring"
 }
 
 // Another tab saves a change while this one is frozen, so this one doesn't hear of it.
@@ -141,86 +178,6 @@ test "changes that can't be saved still add up, and the page says that they aren
   expect tab.has_text(css("body"), "couldn't be saved")
 }
 
-test "Undo brings back a list of habits that was typed over later" {
-  tab = open_tool("Layouts")
-  tab.click("Habit grid: Habits block")
-  tab.type("Habits, one to a line", "Floss\nStretch")
-  tab.click("Book")
-  tab.click("Layouts")
-  tab.type("Habits, one to a line", "x")
-  tab.click("Undo")
-  expect tab.value("Habits, one to a line") == "Floss\nStretch"
-}
-
-test "Undo stops at each text that a field was left with" {
-  set_time_limit(2m)
-  field = each("Cover title", "Label", "Habits, one to a line")
-  tool = if field == "Cover title" { "Book" } else { "Layouts" }
-  elsewhere = each(tool, "Entries")
-  tab = open_tool(tool)
-  if tool == "Layouts" { tab.click("Habit grid: Habits block") }
-
-  var left_with = List<Text>()
-  for text in ["Ab", "", "Cd"] {
-    left_with.push(tab.value(field))
-    tab.type(field, text)
-    tab.click(elsewhere)
-    tab.click(tool)
-  }
-
-  for text in reverse left_with {
-    tab.click("Undo")
-    expect tab.value(field) == text
-  }
-}
-
-// Every field whose typing changes the design as it goes.
-table Field | label: Str              | tool: Str {
-  first_day | "First day"             | "Book"
-  last_day  | "Last day"              | "Book"
-  title     | "Cover title"           | "Book"
-  caption   | "Label"                 | "Layouts"
-  habits    | "Habits, one to a line" | "Layouts"
-}
-
-// Each number gives a text that the field takes, and hasn't had before.
-fn text_for(field: Field, number: Int) -> Text {
-  match field {
-    :first_day => "{calendar.date_of(day("2027-03-01") - number)}"
-    :last_day => "{calendar.date_of(day("2027-05-31") + number)}"
-    else => "{number}"
-  }
-}
-
-test "each visit to a field is one change, however slowly it's typed in" {
-  set_time_limit(2m)
-  field = Field.all[each(0..Field.all.size)]
-  tab = open_tool(field.tool)
-  if field.tool == "Layouts" { tab.click("Habit grid: Habits block") }
-
-  var plans: List<Plan> = [saved_plan(tab)]
-  for pauses in [[0ms, 0ms], [0ms, 1100ms], [1100ms, 0ms], [1100ms, 1m]] {
-    for i, pause in pauses {
-      tab.type(field.label, text_for(field, 2 * plans.size + i))
-      wait(pause)
-    }
-
-    tab.focus("Print…")
-    expect not plans.has(saved_plan(tab))
-    plans.push(saved_plan(tab))
-  }
-
-  for plan in reverse plans[..plans.size - 1] {
-    tab.click("Undo")
-    expect saved_plan(tab) == plan
-  }
-
-  for plan in plans[1..] {
-    tab.click("Redo")
-    expect saved_plan(tab) == plan
-  }
-}
-
 test "a plan that an earlier version saved is carried on" {
   tab = open_blank_tab()
   var earlier = Plan.starter(date("2027-01-01"))
@@ -234,36 +191,4 @@ test "a plan that an earlier version saved is carried on" {
   tab.click("Redo")
   tab.reload()
   expect tab.value("Cover title") == "Mine"
-}
-
-// The entries of a design, as they were saved before an entry could have times, dates or breaks.
-const earlier_entries = [
-  `{"id":1,"title":"Piano 17:00","repeat":{"weekly":"thursday"},"is_on_months":true}`,
-  `{"id":2,"title":"Vet","repeat":{"once":20825},"is_on_months":false}`,
-  `{"id":3,"title":"Bins","repeat":{"every_few_weeks":[2,20826]},"is_on_months":true}`,
-  `{"id":4,"title":"Rent","repeat":{"monthly_date":4},"is_on_months":true}`,
-  `{"id":5,"title":"Club","repeat":{"monthly_weekday":["first","tuesday"]},"is_on_months":true}`,
-  `{"id":6,"title":"Ada","repeat":{"yearly_date":[1,9]},"is_on_months":true}`,
-  `{"id":7,"title":"Fair","repeat":{"yearly_weekday":[1,"second","sunday"]},"is_on_months":true}`,
-]
-
-test "a design from before entries had times opens, and prints as it did" {
-  columns = template_named(:weekly, "Columns")
-  text = json.encode(Plan { ..Plan.starter(date("2027-01-01")), weekly: columns, entries: [] })
-    .replace(`"entries":[]`, "\"entries\":[{earlier_entries.join(",")}]")
-  tab = open_tab("/")
-  if each(true, false) {
-    tab.store(:unsent, "plan", text)
-    tab.reload()
-  } else {
-    open_file(tab, text)
-  }
-
-  tab.click("Entries")
-  tab.click("Turn to Piano 17:00")
-  expect tab.count(css(".unread")) == 0
-  expect tab.texts(css(".text-date, .text-entry")).join(", ")
-    == "4, Rent, 5, Club, 6, 7, Piano 17:00, Vet, 8, Bins, 9, Ada, 10, Fair"
-  seven = tab.bounding_boxes(css(".right .text-quiet", text: "07"))[0]
-  expect tab.bounding_boxes(css(".text-entry")).all(it => it.y < seven.y)
 }

@@ -1,5 +1,6 @@
 // A save that can't be read stays within reach.
 import test_tabs { BrowserTab, css, open_tab }
+import ../browsing { new_planner_totals, totals }
 
 with test_tabs
 
@@ -10,6 +11,13 @@ fn on_offer(tab: BrowserTab) -> Text? {
   if tab.count(css(".alert button")) == 0 { return none }
   tab.click(css(".alert:first-of-type button", text: download))
   tab.downloads().last().map(file => file.text())
+}
+
+test "a damaged save gives a new planner, and says so" {
+  tab = open_tab("/")
+  tab.store(each(:unsent, :local), "plan", `{"title":`)
+  tab.reload()
+  expect tab.has_text(css(".alert"), "couldn't be read") and totals(tab) == new_planner_totals
 }
 
 test "an unreadable save is offered as it is, through edits and reloads, until it's dismissed" {

@@ -1,12 +1,45 @@
 import json
-import test_tabs { BrowserTab, css, open_tab, wait }
-import ../browsing { Totals, totals }
+import test_tabs { BrowserTab, css, open_tab, role, wait }
+import ../browsing { Totals, new_planner_totals, totals }
 import ../rules/plan { Plan }
 import ../rules/samples { planner_with, range }
 
 with test_tabs
 
 fn dates_in(tab: BrowserTab) -> Text { "{tab.value("First day")} {tab.value("Last day")}" }
+
+test "a leap year has its leap day, on a week that February and March both point to" {
+  tab = open_tab("/")
+  expect totals(tab) == new_planner_totals
+  tab.click("2028")
+  expect totals(tab) == Totals { days: 366, weeks: 53, months: 12, pages: 136 }
+    and tab.value("Last day") == "2028-12-31"
+  tab.click(each("February 2028", "March 2028"))
+  tab.click(css("a", text: "p. 28"))
+  expect tab.texts(css(".text-date")) == ["28", "29", "1", "2", "3", "4", "5"]
+}
+
+test "dates that make no range leave the book alone until they do" {
+  tab = open_tab("/")
+  tab.type("First day", "2028-02-01")
+  wait(1s)
+  expect tab.has_text(role(:alert), "The last day can't come before the first.")
+  expect totals(tab) == new_planner_totals
+  tab.type("Last day", "2032-02-29")
+  tab.focus("Cover title")
+  expect tab.has_text(role(:alert), "three years at most")
+  tab.type("Last day", "2028-02-29")
+  tab.focus("Cover title")
+  expect totals(tab) == Totals { days: 29, weeks: 5, months: 1, pages: 16 }
+    and tab.count(css(".alert")) == 0
+}
+
+test "a blank date leaves the book alone" {
+  tab = open_tab("/")
+  tab.type("Last day", "")
+  wait(1s)
+  expect tab.has_text(role(:alert), "Fill in both dates.") and totals(tab) == new_planner_totals
+}
 
 test "a date that's typed slowly is one change, though the book follows it" {
   tab = open_tab("/")

@@ -1,6 +1,8 @@
 import test_tabs { css, open_tab }
 import ../browsing { open_file }
-import ../rules/samples { autumn_break, busy_day, once, piano, planner_with, thanksgiving }
+import ../rules/samples {
+  autumn_break, busy_day, once, piano, planner_with, template_named, thanksgiving,
+}
 
 with test_tabs
 
@@ -50,4 +52,36 @@ test "times, dates and breaks come back whole after a reload, and from a downloa
   expect tab.texts(css(".times"))[5..] == ["12 times", "12 times", "1 time"]
   expect tab.texts(css(".text-entry"))
     == ["Bins", "Rent", "Piano", "09:00 Vet", "09:00 Bank", "17:00 Piano"]
+}
+
+// The entries of a design, as they were saved before an entry could have times, dates or breaks.
+const earlier_entries = [
+  `{"id":1,"title":"Piano 17:00","repeat":{"weekly":"thursday"},"is_on_months":true}`,
+  `{"id":2,"title":"Vet","repeat":{"once":20825},"is_on_months":false}`,
+  `{"id":3,"title":"Bins","repeat":{"every_few_weeks":[2,20826]},"is_on_months":true}`,
+  `{"id":4,"title":"Rent","repeat":{"monthly_date":4},"is_on_months":true}`,
+  `{"id":5,"title":"Club","repeat":{"monthly_weekday":["first","tuesday"]},"is_on_months":true}`,
+  `{"id":6,"title":"Ada","repeat":{"yearly_date":[1,9]},"is_on_months":true}`,
+  `{"id":7,"title":"Fair","repeat":{"yearly_weekday":[1,"second","sunday"]},"is_on_months":true}`,
+]
+
+test "a design from before entries had times opens, and prints as it did" {
+  columns = template_named(:weekly, "Columns")
+  text = json.encode(Plan { ..planner_with([]), weekly: columns })
+    .replace(`"entries":[]`, "\"entries\":[{earlier_entries.join(",")}]")
+  tab = open_tab("/")
+  if each(true, false) {
+    tab.store(:unsent, "plan", text)
+    tab.reload()
+  } else {
+    open_file(tab, text)
+  }
+
+  tab.click("Entries")
+  tab.click("Turn to Piano 17:00")
+  expect tab.count(css(".unread")) == 0
+  expect tab.texts(css(".text-date, .text-entry")).join(", ")
+    == "4, Rent, 5, Club, 6, 7, Piano 17:00, Vet, 8, Bins, 9, Ada, 10, Fair"
+  seven = tab.bounding_boxes(css(".right .text-quiet", text: "07"))[0]
+  expect tab.bounding_boxes(css(".text-entry")).all(it => it.y < seven.y)
 }
