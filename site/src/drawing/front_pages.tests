@@ -1,9 +1,50 @@
-// Reads titles back from the cover.
+// The cover and the overview. Generated titles are read back from the cover.
 import ../rules/plan { Paper, Plan }
-import ../rules/samples { planner_with }
+import ../rules/samples { new_planner, planner_with, range }
+import ./designs { drawn }
 import ./lettering { width_of }
 import ./read_back { Glyph, is_whole, spelled, tidied }
 import ./sketch { Label, Style }
+
+test "the cover has the title, the dates and a dot for each day, but no page number" {
+  cover = drawn(Plan { ..new_planner(), range: range("2027-09-01", "2028-08-31") }, 1)
+  expect cover.labels.map(it => it.text) == ["2027–2028", "My Planner", "1 Sep 2027 – 31 Aug 2028"]
+  expect cover.shapes.count(it => it.paint != :wash) == 366
+}
+
+test "the cover has no dots for the days outside the range" {
+  cover = drawn(Plan { ..new_planner(), range: range("2027-01-29", "2027-02-01") }, 1)
+  expect cover.shapes.map(it => it.paint) == [:wash, :tint, :solid, :solid, :tint]
+}
+
+test "the overview has six months to a page" {
+  plan = Plan { ..new_planner(), range: range("2027-09-01", "2028-03-05") }
+  expect drawn(plan, 2).texts(:title) == ["September 2027 – February 2028"]
+  expect drawn(plan, 3).texts(:caption) == ["AT A GLANCE", "MARCH"]
+  expect drawn(plan, 3).texts(:reference) == ["p. 68", "p. 70"]
+}
+
+test "a long title is printed whole" {
+  title = "The Donaudampfschifffahrtsgesellschaft choir and its year"
+  expect drawn(Plan { ..new_planner(), title }, 1).texts(:title).join(" ") == title
+}
+
+test "a title with no spaces is printed whole, and no smaller than the dates" {
+  title = "令和九年度東京都立青山高等学校二年三組山田太郎の学習計画と部活動の記録手帳"
+  cover = drawn(Plan { ..new_planner(), title }, 1)
+  expect cover.texts(:title).join("") == title
+  expect cover.labels.all(it => it.size >= Style.subtitle.size)
+}
+
+test "a title of ordinary words keeps its lines and their sizes" {
+  title = "Anna and Tom's family planner for the school year, with clubs, lessons and trips"
+  lines = drawn(Plan { ..new_planner(), title }, 1).labels.filter(it => it.style == :title)
+  expect lines.map(it => "{it.size.to_fixed(3)} {it.text}") == [
+    "7.584 Anna and Tom's family",
+    "7.525 planner for the school year,",
+    "7.317 with clubs, lessons and trips",
+  ]
+}
 
 // Also checks that the title keeps to the cover's margins, and clear of all else that's on it.
 fn title_lines(title: Str, paper: Paper) -> List<Label> {

@@ -93,41 +93,6 @@ test "a month lists its entries, and its habit grid has a column for each day" {
   expect right.texts(:reference) == ["March p. 14"]
 }
 
-test "the cover has the title, the dates and a dot for each day, but no page number" {
-  cover = drawn(Plan { ..new_planner(), range: range("2027-09-01", "2028-08-31") }, 1)
-  expect cover.labels.map(it => it.text) == ["2027–2028", "My Planner", "1 Sep 2027 – 31 Aug 2028"]
-  expect cover.shapes.count(it => it.paint != :wash) == 366
-}
-
-test "a long title is printed whole" {
-  title = "The Donaudampfschifffahrtsgesellschaft choir and its year"
-  expect drawn(Plan { ..new_planner(), title }, 1).texts(:title).join(" ") == title
-}
-
-test "a title with no spaces is printed whole, and no smaller than the dates" {
-  title = "令和九年度東京都立青山高等学校二年三組山田太郎の学習計画と部活動の記録手帳"
-  cover = drawn(Plan { ..new_planner(), title }, 1)
-  expect cover.texts(:title).join("") == title
-  expect cover.labels.all(it => it.size >= Style.subtitle.size)
-}
-
-test "a title of ordinary words keeps its lines and their sizes" {
-  title = "Anna and Tom's family planner for the school year, with clubs, lessons and trips"
-  lines = drawn(Plan { ..new_planner(), title }, 1).labels.filter(it => it.style == :title)
-  expect lines.map(it => "{it.size.to_fixed(3)} {it.text}") == [
-    "7.584 Anna and Tom's family",
-    "7.525 planner for the school year,",
-    "7.317 with clubs, lessons and trips",
-  ]
-}
-
-test "the overview has six months to a page" {
-  plan = Plan { ..new_planner(), range: range("2027-09-01", "2028-03-05") }
-  expect drawn(plan, 2).texts(:title) == ["September 2027 – February 2028"]
-  expect drawn(plan, 3).texts(:caption) == ["AT A GLANCE", "MARCH"]
-  expect drawn(plan, 3).texts(:reference) == ["p. 68", "p. 70"]
-}
-
 test "a one-day book at either end of the allowed years can be drawn" {
   only = each("1900-01-01", "2999-12-31")
   plan = Plan { ..new_planner(), range: range(only, only), first_weekday: :sunday, has_days: true }
@@ -183,11 +148,6 @@ test "a school year's tabs start at the top, and so does its thirteenth month" {
   expect tab_step(plan, 2027, 9) == 0 and tab_step(plan, 2028, 1) == 4
   expect tab_step(plan, 2028, 8) == 11 and tab_step(plan, 2028, 9) == 0
   for number in 1..=12 { expect tab_step(new_planner(), 2027, number) == number - 1 }
-}
-
-test "the cover has no dots for the days outside the range" {
-  cover = drawn(Plan { ..new_planner(), range: range("2027-01-29", "2027-02-01") }, 1)
-  expect cover.shapes.map(it => it.paint) == [:wash, :tint, :solid, :solid, :tint]
 }
 
 test "a notes page is dotted" {
