@@ -1,8 +1,10 @@
 #!/usr/bin/env node
 // Prints a 12-page book to a real PDF, on each paper and in each format, and measures it.
+// It also measures what the browser's own Print command gives.
 import assert from "node:assert/strict";
 import { withSite } from "./support/chromium.mjs";
-import { chooseDates, foliosOn, printAs, type } from "./support/planner.mjs";
+import { readPdf } from "./support/pdf.mjs";
+import { chooseDates, choosePrinting, click, foliosOn, printAs, type } from "./support/planner.mjs";
 
 // The standard sizes in millimeters. A booklet's sheet is the next size up, on its side.
 const papers = [
@@ -21,11 +23,15 @@ function assertNear(actual, expected, what) {
   assert.ok(Math.abs(actual - expected) < 0.5, `${what} is ${actual} mm, and not ${expected}`);
 }
 
+function assertSize(side, [width, height]) {
+  assertNear(side.width, width, "the paper's width");
+  assertNear(side.height, height, "the paper's height");
+}
+
 function checkSides(sides, numbers, [width, height], [pageWidth], pagesPerSide) {
   assert.deepEqual(sides.map((side) => foliosOn(side).map((it) => it.text).join(" ")), numbers);
   for (const side of sides) {
-    assertNear(side.width, width, "the paper's width");
-    assertNear(side.height, height, "the paper's height");
+    assertSize(side, [width, height]);
 
     // A left page's number is in its corner, unless the page has been shrunk or shifted.
     const leftEdge = (width - pagesPerSide * pageWidth) / 2;
@@ -34,6 +40,26 @@ function checkSides(sides, numbers, [width, height], [pageWidth], pagesPerSide) 
       assertNear(height - folio.y, 8, `the margin below ${folio.text}`);
     }
   }
+}
+
+async function checkOwnPrintCommand(tab, count, paper) {
+  const sides = readPdf(await tab.printToPdf());
+  assert.equal(sides.length, count);
+  for (const side of sides) assertSize(side, paper);
+}
+
+async function checkFormatOutlastsCancel(tab) {
+  const [a5] = papers;
+  await chooseDates(tab, "2027-01-01", "2027-12-31");
+  await choosePrinting(tab, "Folded booklets");
+  await click(tab, "Cancel");
+  await checkOwnPrintCommand(tab, 68, a5.sheet);
+
+  // The mark tells the old page from the reloaded one.
+  await tab.run(() => { window.isOldPage = true; });
+  await tab.command("Page.reload");
+  await tab.waitUntil(() => !window.isOldPage && document.querySelector(".sheet") !== null);
+  await checkOwnPrintCommand(tab, 136, a5.page);
 }
 
 await withSite(async (openTab) => {
@@ -51,4 +77,6 @@ await withSite(async (openTab) => {
     const reference = booklet.at(-1).texts.findLast((it) => it.text === "May p. 4");
     assertNear(reference.x - sheet[0] / 2, 12.5, "the margin at the fold");
   }
+
+  await checkFormatOutlastsCancel(await openTab());
 });

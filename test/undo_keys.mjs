@@ -122,6 +122,16 @@ async function typingAgain(tab) {
   await staysShowing(tab, year);
 }
 
+async function oneFieldAndThenTheOther(tab) {
+  await typeIn(tab, "First day", "03");
+  await typeIn(tab, "Last day", "10");
+  await comesToShow(tab, { ...toOctober, first: "2027-03-01", days: 245 });
+  await press(tab, "ctrl+z");
+  await staysShowing(tab, { ...year, first: "2027-03-01", days: 306 });
+  await press(tab, "ctrl+z");
+  await staysShowing(tab, year);
+}
+
 const cases = [
   aDateThatTheBookFollowed,
   aDateJustTypedAndOneRefused,
@@ -130,6 +140,7 @@ const cases = [
   anyKeys,
   aFieldThatWasBlank,
   typingAgain,
+  oneFieldAndThenTheOther,
 ];
 
 await withSite(async (openTab) => {

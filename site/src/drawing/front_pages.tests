@@ -46,6 +46,19 @@ test "a title of ordinary words keeps its lines and their sizes" {
   ]
 }
 
+test "a word that's broken has all its lines at one size, and none indented" {
+  cover = drawn(Plan { ..new_planner(), title: "W".repeat(80) }, 1)
+  expect cover.texts(:title) == List.filled(4, "{"W".repeat(17)}-") + ["W".repeat(12)]
+  for line in cover.labels.filter(it => it.style == :title) {
+    expect line.size.to_fixed(2) == "5.53" and line.x() == cover.labels[0].x()
+  }
+}
+
+test "a blank title leaves just the year and the dates" {
+  cover = drawn(Plan { ..new_planner(), title: each("", "   ") }, 1)
+  expect cover.labels.map(it => it.text) == ["2027", "1 Jan 2027 – 31 Dec 2027"]
+}
+
 // Also checks that the title keeps to the cover's margins, and clear of all else that's on it.
 fn title_lines(title: Str, paper: Paper) -> List<Label> {
   plan = Plan { ..planner_with([]), title, paper }

@@ -1,6 +1,6 @@
 import json
 import test_tabs { BrowserTab, css, open_tab, role, wait }
-import ../browsing { Totals, new_planner_totals, totals }
+import ../browsing { Totals, new_planner_totals, save_in_another_tab, saved_plan, totals }
 import ../rules/plan { Plan }
 import ../rules/samples { planner_with, range }
 
@@ -161,4 +161,17 @@ test "Ctrl+Z in a date field erases nothing that another tab saved during the vi
   tab.press("ctrl+z")
   wait(1s)
   expect dates_in(tab) == "2028-02-01 2028-02-29" and tab.stored(:unsent, "plan") == theirs
+}
+
+test "another tab's change doesn't end a visit, so Ctrl+Z still takes back a refused date" {
+  tab = with_a_past("own", "2027-01-01")
+  tab.type("Last day", "2099-01-01")
+  wait(1s)
+  theirs = Plan { ..saved_plan(tab), title: "Theirs" }
+  save_in_another_tab(tab, theirs)
+  expect tab.count(css(".alert")) == 1
+  tab.press("ctrl+z")
+  wait(1s)
+  expect dates_in(tab) == "2027-01-01 2027-12-31" and tab.count(css(".alert")) == 0
+  expect saved_plan(tab) == theirs
 }

@@ -1,4 +1,4 @@
-import test_tabs { css }
+import test_tabs { BrowserTab, css }
 import ./entry_steps { names, open_entries, open_without_entries, start_entry }
 
 with test_tabs
@@ -148,6 +148,46 @@ test "several days may be just one, but can't end before they start" {
   tab.click("Save entry")
   expect tab.texts(css(".text-date, .text-entry")).join(" ")
     == "1 2 3 4 5 Camp 6 Camp 7 Water the plants"
+}
+
+fn count_in_preview(tab: BrowserTab) -> Text { tab.texts(css(".preview strong"))[0] }
+
+test "the dates of several days don't limit another pattern, and are there on coming back" {
+  tab = open_entries()
+  start_entry(tab, "Camp", "Several days")
+  tab.type("First date", "2027-10-25")
+  tab.type("Last date", "2027-11-05")
+  expect count_in_preview(tab) == "12 times in this book"
+  tab.type("Repeats", "Every week")
+  tab.click("Thursday")
+  tab.click("Add times, dates or breaks")
+  expect tab.value("First date") == "" and tab.value("Last date") == ""
+  expect count_in_preview(tab) == "52 times in this book"
+  tab.type("Repeats", "Just once")
+  expect tab.value("Date") == "2027-10-25"
+  tab.type("Repeats", "Several days")
+  expect count_in_preview(tab) == "12 times in this book"
+}
+
+test "a saved entry's limits carry over to several days, but not the other way" {
+  tab = open_entries()
+  start_entry(tab, "Piano", "Every week")
+  tab.click("Thursday")
+  tab.click("Add times, dates or breaks")
+  tab.type("First date", "2027-09-09")
+  tab.type("Last date", "2027-12-16")
+  tab.click("Save entry")
+
+  tab.click("Edit Piano")
+  tab.type("Repeats", "Several days")
+  expect tab.value("First date") == "2027-09-09" and tab.value("Last date") == "2027-12-16"
+  expect count_in_preview(tab) == "99 times in this book"
+  tab.click("Save entry")
+
+  tab.click("Edit Piano")
+  tab.type("Repeats", "Every week")
+  tab.click("Thursday")
+  expect count_in_preview(tab) == "52 times in this book"
 }
 
 test "the form refuses an end that's alone or isn't after its start, and says why" {

@@ -49,6 +49,22 @@ test "a page shows each text, shape and line of its sketch, in its place" {
   }
 }
 
+// How many references the pages in a part of the screen have, and how many links.
+fn references_and_links(tab: BrowserTab, part: Str) -> (Int, Int) {
+  (tab.count(css("{part} .text-reference")), tab.count(css("{part} .sheet a")))
+}
+
+test "references are links in the open book, but not among all the pages or in the designer" {
+  tab = open_tab("/")
+  expect references_and_links(tab, ".opening") == (8, 8)
+  expect tab.count(css(".opening a .text-reference")) == 8
+  tab.click("All pages")
+  expect references_and_links(tab, ".miniature[aria-current=true]") == (8, 0)
+  expect references_and_links(tab, ".gallery").1 == 0
+  tab.click("Layouts")
+  expect references_and_links(tab, ".design") == (2, 0)
+}
+
 test "an entry of wide letters ends inside its day" {
   (number, letter) = each((17, "W"), (18, "Ж"), (23, "@"))
   tab = open_tab("/")
