@@ -6,6 +6,7 @@ import widgets/tooltips
 import ./state/planner
 import ./state/replacing
 import ./state/unread
+import ./state/visit
 import ./views/book_panel { BookPanel, Totals }
 import ./views/design_files { UnreadSave }
 import ./views/designer { Designer }
@@ -66,7 +67,7 @@ view Page() {
     style.--page-height={@plan.paper.height}
     on.keydown={if @listener.press(event, commands) is some(shortcut) { run(shortcut) }}
     on.beforeinput={keep_undo_in_its_field(event)}
-    on.focusin={planner.end_typing()}
+    on.focusin={visit.end()}
   >
     <div class="studio">
       <TopBar on.turn={show_page(value)}/>

@@ -5,13 +5,11 @@ import time
 import extra/undo { History }
 import widgets/toasts
 import ../rules/plan { Plan }
+import ./visit
 
 pub var today = locale.local_date(Clock.now()) else time.date(Clock.now())
 
 var history = History<Plan>.new(max_steps: 200)
-
-// The field that made the latest change, if it was typed. Undo takes back a run of typing at once.
-var last_field: Text? = none
 
 // Unlike the usual area, `:unsent` outlasts a crash of the browser.
 live saved =
@@ -53,36 +51,33 @@ pub fn change(make_change: fn(edit Plan), typed_in: Text? = none) -> ignorable B
   if changed == @current { return true }
   if not shows_the_latest() { return false }
 
-  if typed_in is none or typed_in != @last_field { @history.record(@current) }
-  @last_field = typed_in
+  if not visit.has_step_from(typed_in) { @history.record(@current) }
+  visit.note_change(typed_in)
   @saved.set(changed)
   true
 }
-
-// A run of typing ends when the focus moves.
-pub fn end_typing() { @last_field = none }
 
 pub fn go_back() {
   catch_up()
   var earlier = copy @current
   if @history.undo(edit earlier) { @saved.set(earlier) }
-  @last_field = none
+  visit.end()
 }
 
-// Undoes the latest change only if it's a run of typing in this field that hasn't ended.
-pub fn take_back_typing(field: Str) {
-  if @last_field == field { go_back() }
+// An Undo that reaches no further back than this visit, whose typing may have changed nothing.
+pub fn take_back_visit(field: Str) {
+  if visit.has_step_from(field) { go_back() } else { visit.end() }
 }
 
 pub fn go_forward() {
   catch_up()
   var later = copy @current
   if @history.redo(edit later) { @saved.set(later) }
-  @last_field = none
+  visit.end()
 }
 
 // Once another tab has changed the plan, Undo here would erase that tab's work.
 fn forget_history() {
   @history.clear()
-  @last_field = none
+  visit.forget_step()
 }

@@ -4,6 +4,7 @@ import time { Date }
 import widgets/shortcuts
 import ../rules/calendar { DateRange, date_of, date_text }
 import ../state/planner
+import ../state/visit
 
 const typed_in = "dates"
 
@@ -20,11 +21,10 @@ pub view DatesForm() {
 
   var draft = Draft.of(planner.current.range)
 
-  // A visit to a field lasts while it has the focus. Ctrl+Z goes back to how the visit began.
+  // Ctrl+Z goes back to how the visit began.
   var before_visit = Draft.of(planner.current.range)
-  var has_typed = false
 
-  fn begin_visit() { (@before_visit, @has_typed) = (@draft, false) }
+  fn begin_visit() { @before_visit = @draft }
 
   fn show_range() {
     (@draft, @before_visit) = (Draft.of(@range), Draft.of(@range))
@@ -66,7 +66,7 @@ pub view DatesForm() {
   // The page's shortcuts leave these keys to a field, and a date field has no Undo of its own. Each
   // applies the date first, as leaving the field for a button would.
   fn press(event: KeyEvent, date_before: Date?) {
-    if is_typing(event) { @has_typed = true }
+    if is_typing(event) { visit.note_typing() }
     keys = shortcuts.keys_of(event) else return
     if keys is not ("mod+z" | "mod+shift+z") { return }
     event.prevent_default()
@@ -77,16 +77,16 @@ pub view DatesForm() {
       planner.go_forward()
       follow_range()
       begin_visit()
-    } else if @has_typed {
-      planner.take_back_typing(typed_in)
-      (@draft, @has_typed) = (@before_visit, false)
+    } else if visit.has_typed {
+      planner.take_back_visit(typed_in)
+      @draft = @before_visit
       overwrite_field(event, date_before)
     } else {
       planner.go_back()
     }
   }
 
-  <div class="pair" on.focusin={begin_visit()} on.input={@has_typed = true}>
+  <div class="pair" on.focusin={begin_visit()} on.input={visit.note_typing()}>
     <label>
       "First day"
       <input
