@@ -1,5 +1,5 @@
 import browser
-import widgets/shortcuts { Command }
+import widgets/shortcuts
 import widgets/tabs
 import widgets/toasts
 import widgets/tooltips
@@ -11,6 +11,7 @@ import ./views/book_panel { BookPanel, Totals }
 import ./views/design_files { UnreadSave }
 import ./views/designer { Designer }
 import ./views/entry_panel { EntryPanel }
+import ./views/keys { Shortcut, commands }
 import ./views/layout_panel { LayoutPanel }
 import ./views/printing { Printout }
 import ./views/question_dialog { QuestionDialog }
@@ -22,14 +23,6 @@ table Tool | title: Str {
   layouts  | "Layouts"
   entries  | "Entries"
 }
-
-type Shortcut = undo | redo | print
-
-const commands = [
-  Command { id: Shortcut.undo, label: "Undo", keys: "mod+z" },
-  Command { id: Shortcut.redo, label: "Redo", keys: "mod+shift+z" },
-  Command { id: Shortcut.print, label: "Print", keys: "mod+p" },
-]
 
 var tool = Tool.book
 var listener = shortcuts.Listener()
