@@ -2,6 +2,7 @@
 import ../rules/book { Subject }
 import ../rules/calendar { month_of, week_of }
 import ../rules/entry { Entry }
+import ../rules/page_range { PageRange }
 import ./planner
 
 // The bookmark follows its subject when the pages are numbered again. If the subject has left the
@@ -11,6 +12,7 @@ type Bookmark { subject: Subject, page: Int }
 var bookmark = Bookmark { subject: :month(month_of(planner.current.range.first)), page: 1 }
 
 pub live page_count = planner.book.pages.size
+pub live all_pages = PageRange { first: 1, last: @page_count }
 pub live page = planner.book.page_of(@bookmark.subject) else min(@bookmark.page, @page_count)
 pub live opening = @page / 2
 pub live last_opening = @page_count / 2

@@ -55,12 +55,7 @@ pub view Designer() {
     >
       for number in designing.sample_page..=designing.sample_page + Int(@shown.is_spread) {
         <Leaf number={number} aria-hidden="true">
-          <Sheet
-            plan={dragging.shown_plan}
-            book={designing.sample_book}
-            number={number}
-            has_links={false}
-          />
+          <Sheet plan={dragging.shown_plan} book={designing.sample_book} number={number}/>
         </Leaf>
       }
       for index, it in @shown.blocks key index { <Handle index={index} held={it}/> }

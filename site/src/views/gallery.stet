@@ -41,7 +41,7 @@ view Miniature(opening: Int, on.choose) {
   >
     for number in reading.pages_of(opening) {
       <Leaf number={number}>
-        <Sheet plan={planner.current} book={planner.book} number={number} has_links={false}/>
+        <Sheet plan={planner.current} book={planner.book} number={number}/>
       </Leaf>
     }
     <small>{reading.name_of(opening)}</small>

@@ -218,7 +218,7 @@ pub view Printout() {
   live pages = if @chosen is some(it) and it.last <= reading.page_count {
     it
   } else {
-    PageRange { first: 1, last: reading.page_count }
+    reading.all_pages
   }
 
   if not @is_printing { return }
@@ -226,7 +226,7 @@ pub view Printout() {
     match @format {
       :pages => for i, page in imposition.in_order(@pages) key i {
         <div class="printed-side" id={page.map(anchor_of)}>
-          <PrintedPage page={page} links_within={@pages}/>
+          <PrintedPage page={page} links_to={@pages}/>
         </div>
       }
       :booklets => for i, side in imposition.folded(@pages) key i {
@@ -240,15 +240,9 @@ pub view Printout() {
 }
 
 // A blank still takes up its half of a booklet's side.
-view PrintedPage(page: Int?, links_within: PageRange? = none) {
+view PrintedPage(page: Int?, links_to: PageRange? = none) {
   if page is some(number) {
-    <Sheet
-      plan={planner.current}
-      book={planner.book}
-      number={number}
-      has_links={links_within is not none}
-      within={links_within}
-    />
+    <Sheet plan={planner.current} book={planner.book} number={number} links_to={links_to}/>
   } else {
     <div class="blank-page"></div>
   }

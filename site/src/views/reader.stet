@@ -35,6 +35,7 @@ view OpenBook() {
               plan={planner.current}
               book={planner.book}
               number={number}
+              links_to={reading.all_pages}
               on.follow={reading.turn_to(value)}
             />
           </Leaf>

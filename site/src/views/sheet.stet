@@ -6,16 +6,9 @@ import ../rules/book { Book, is_left_page }
 import ../rules/page_range { PageRange }
 import ../rules/plan { Plan }
 
-// Page references are links, which also work in a PDF, unless the page is only a thumbnail. Where
-// just some pages are printed, those are `within`, and a reference to any other is plain text.
-pub view Sheet(
-  plan: Plan,
-  book: Book,
-  number: Int,
-  has_links: Bool = true,
-  within: PageRange? = none,
-  on.follow: Int,
-) {
+// A reference to one of the pages in `links_to` is a link, which also works in a PDF. Any other is
+// plain text.
+pub view Sheet(plan: Plan, book: Book, number: Int, links_to: PageRange? = none, on.follow: Int) {
   live paper = plan.paper
   live drawn = draw_page(Scene { plan, book, number })
 
@@ -38,7 +31,7 @@ pub view Sheet(
     }
     for pen in Pen.all { <path class="pen-{pen.name}" d={@drawn.path(pen)}/> }
     for i, label in @drawn.labels key i {
-      if has_links and label.link is some(target) and (within?.has(target) else true) {
+      if links_to is some(linked) and label.link is some(target) and linked.has(target) {
         <a href="#page-{target}" on.click.prevent={on.follow(target)}><Lettering label={label}/></a>
       } else {
         <Lettering label={label}/>
