@@ -35,9 +35,12 @@ pub fn PageRange.typed(from: Str, to: Str, page_count: Size) -> PageRange {
   PageRange { first, last }
 }
 
-pub fn problem_with(from: Str, to: Str, page_count: Size) -> PageProblem? {
-  _ = PageRange.typed(from, to, page_count) catch found { return found }
-  none
+// The same answer as a value, for a form to show.
+pub type PageChoice = accepted(PageRange) | refused(PageProblem)
+
+pub fn PageChoice.typed(from: Str, to: Str, page_count: Size) -> PageChoice {
+  pages = PageRange.typed(from, to, page_count) catch problem { return :refused(problem) }
+  :accepted(pages)
 }
 
 fn page_typed(text: Str, end: End, page_count: Size) -> Size {

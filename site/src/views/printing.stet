@@ -6,7 +6,7 @@ import ../drawing/pages { is_crowded }
 import ../drawing/scene { Scene }
 import ../rules/booklet { sheets_per_booklet }
 import ../rules/imposition { blanks_after, sheets_folded, sheets_in_order, starts_blank }
-import ../rules/page_range { End, PageRange }
+import ../rules/page_range { End, PageChoice, PageRange }
 import ../state/planner
 import ../state/reading
 import ./sheet { Sheet }
@@ -82,8 +82,8 @@ view PrintDialog(on.turn: Int) {
   var typed_to: Text? = none
   live to = @typed_to else "{reading.page_count}"
 
-  live pages: PageRange? = some(PageRange.typed(@from, @to, reading.page_count)) catch _ { none }
-  live problem = page_range.problem_with(@from, @to, reading.page_count)
+  live choice = PageChoice.typed(@from, @to, reading.page_count)
+  live pages: PageRange? = if @choice is :accepted(it) { it } else { none }
   live paper = planner.current.paper
 
   <Dialog aria-label="Print your planner" on.close={@is_asking = false}>
@@ -97,7 +97,7 @@ view PrintDialog(on.turn: Int) {
           {End.to.label} <input inputmode="numeric" value={@to} on.input={@typed_to = value}/>
         </label>
       </div>
-      if @problem is some(problem) {
+      if @choice is :refused(problem) {
         <p class="alert warning" role="alert">{problem.advice(reading.page_count)}</p>
       }
       <CrowdedPages
