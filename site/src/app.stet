@@ -4,6 +4,7 @@ import widgets/tabs
 import widgets/toasts
 import widgets/tooltips
 import ./state/planner
+import ./state/printing
 import ./state/replacing
 import ./state/unread
 import ./state/visit
@@ -13,7 +14,7 @@ import ./views/designer { Designer }
 import ./views/entry_panel { EntryPanel }
 import ./views/keys { Shortcut, commands }
 import ./views/layout_panel { LayoutPanel }
-import ./views/printing { Printout }
+import ./views/printout { Printout }
 import ./views/question_dialog { QuestionDialog }
 import ./views/reader { Reader }
 import ./views/top_bar { TopBar }

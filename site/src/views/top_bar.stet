@@ -1,6 +1,6 @@
 import icons { Icon }
 import ../state/planner
-import ./printing { PrintButton }
+import ./print_dialog { PrintButton }
 
 pub view TopBar(on.turn: Int) {
   <header class="top-bar">
