@@ -2,15 +2,16 @@
 import widgets/dialog { AlertDialog }
 import ../rules/calendar { Weekday, date_of, date_text, month_name, weekday_of }
 import ../rules/entry { BreakPart, Entry, Ordinal }
-import ../rules/entry_draft { EntryDraft, Pattern }
+import ../rules/entry_draft { Dates, EntryDraft, Pattern }
 import ../state/planner
 import ../state/reading
 
 const dates_shown = 3
 
 fn first_draft(original: Entry?) -> EntryDraft {
-  start = date_of(planner.current.range.first)
-  if original is some(it) { EntryDraft.of(it, start) } else { EntryDraft { start } }
+  first = date_of(planner.current.range.first)
+  edited = original else return EntryDraft { own_dates: Dates { first } }
+  EntryDraft.of(edited, first)
 }
 
 pub view EntryDialog(original: Entry?, on.close) {
@@ -73,8 +74,8 @@ pub view EntryDialog(original: Entry?, on.close) {
 view PatternFields(edit draft: EntryDraft) {
   <div class="fields">
     if @draft.pattern == :several_days {
-      <label>"First date" <input type="date" value={edit @draft.start}/></label>
-      <label>"Last date" <input type="date" value={edit @draft.finish}/></label>
+      <label>"First date" <input type="date" value={edit @draft.own_dates.first}/></label>
+      <label>"Last date" <input type="date" value={edit @draft.own_dates.last}/></label>
     }
     if @draft.pattern == :weekly { <WeekdayChoices draft={edit @draft}/> }
     if @draft.pattern == :every_few_weeks {
@@ -83,7 +84,7 @@ view PatternFields(edit draft: EntryDraft) {
     if @draft.pattern is :once | :every_few_weeks {
       <label>
         if @draft.pattern == :once { "Date" } else { "Starting on" }
-        <input type="date" value={edit @draft.start}/>
+        <input type="date" value={edit @draft.own_dates.first}/>
       </label>
     }
     if @draft.pattern is :monthly_weekday | :yearly_weekday {
@@ -136,12 +137,12 @@ view ExtraFields(edit draft: EntryDraft) {
     <label>"Start time" <input id="start-time" type="time" value={edit @draft.start_time}/></label>
     <label>"End time" <input type="time" value={edit @draft.end_time}/></label>
   </div>
-  if @draft.pattern.takes_last_day() {
+  if @draft.pattern.last_date == :limit {
     <div class="pair">
-      if @draft.pattern.takes_first_day() {
-        <label>"First date" <input type="date" value={edit @draft.first_day}/></label>
+      if @draft.pattern.first_date == :limit {
+        <label>"First date" <input type="date" value={edit @draft.limits.first}/></label>
       }
-      <label>"Last date" <input type="date" value={edit @draft.last_day}/></label>
+      <label>"Last date" <input type="date" value={edit @draft.limits.last}/></label>
     </div>
   }
   <label>
