@@ -36,7 +36,7 @@ fn draw_book_title(edit sketch: Sketch, area: Area, title: Str) {
     suits_words = kept_whole.all(word => width_of(word, size) <= width) or 0.9 * size < least
     if suits_words and F64(lines.size) * 1.2 * size <= area.height or size < 3.0 {
       for index, line in lines {
-        sketch.write(line, :title, area.line(index, 1.2 * size), size: size)
+        sketch.write(line.text, :title, area.line(index, 1.2 * size), size: size)
       }
 
       return

@@ -62,24 +62,41 @@ pub fn shortened(text: Str, size: F64, width: F64) -> Text {
   "{kept.trim()}…"
 }
 
-// All of a text, in as many lines as it takes.
-pub fn wrapped(text: Str, size: F64, width: F64) -> List<Text> {
+// `start` is how many bytes of its text come before it, once that's single-spaced.
+pub data Line { text: Text, start: Size = 0 }
+
+pub spec fn are_one_text(lines: [Line]) -> Bool {
+  lines.size > 0 and every index, line in lines { (line.start == 0) == (index == 0) }
+}
+
+// A text's lines, of which all but the first are narrower by `indent`. A blank text has one, which
+// is empty. A text can be any length, so given a `room`, this stops once it has more lines than
+// that.
+pub fn wrapped(
+  text: Str,
+  size: F64,
+  width: F64,
+  indent: F64 = 0.0,
+  room: Size? = none,
+) -> List<Line> {
+  claim are_one_text(result)
+
   spaced = single_spaced(text)
-  var lines = List<Text>(), start: Size = 0
-  while start < spaced.size {
-    end = line_end(spaced[start..], size, width)
-    lines.push(ended_at(spaced[start..], end))
+  var lines = List<Line>(), start: Size = 0
+  loop {
+    rest = spaced[start..]
+    end = line_end(rest, size, if start == 0 { width } else { width - indent })
+    lines.push(Line { text: ended_at(rest, end), start })
+    if end == rest.size or (room is some(most) and lines.size > most) { return lines }
     start += end
   }
-
-  lines
 }
 
 pub fn single_spaced(text: Str) -> Text { text.words().list().join(" ") }
 
 // Where a text's first line ends. That's after its last whole word, or else after the first word's
 // last hyphen that fits, or else between two characters. A line takes one character at least.
-pub fn line_end(text: Str, size: F64, width: F64) -> Size {
+fn line_end(text: Str, size: F64, width: F64) -> Size {
   claim result > 0 or text.is_empty()
 
   var after_word: Size? = none, after_hyphen: Size? = none, inside_word: Size = 0
@@ -103,7 +120,7 @@ pub fn line_end(text: Str, size: F64, width: F64) -> Size {
 }
 
 // The start of a text as a line, with a hyphen if the break comes between two letters.
-pub fn ended_at(text: Str, end: Size) -> Text {
+fn ended_at(text: Str, end: Size) -> Text {
   is_in_word = 0 < end < text.size
     and takes_hyphen(text[unicode.grapheme_start(text, end - 1)..])
     and takes_hyphen(text[end..])
