@@ -4,9 +4,23 @@ import ../rules/outline { months_per_overview }
 import ./area { Area }
 import ./blocks { draw_title, months_title }
 import ./calendars { draw_small_month }
-import ./lettering { width_of, wrapped }
+import ./lettering { Line, width_of, wrapped }
 import ./scene { Scene }
 import ./sketch { Paint, Sketch, Style }
+
+// Each of the title's lines is this many times as high as its type.
+const title_line_spacing = 1.2
+
+// At its largest, the title's area is this many times as high as its type. Two lines then fit, with
+// a little to spare.
+const title_area_in_sizes = 2.6
+
+// Each size that's tried for the title is this much of the one before.
+const title_shrinkage = 0.9
+
+// The first size below this many millimeters is taken whether it fits or not, since smaller type
+// would be hard to read.
+const title_small_print = 3.0
 
 pub fn draw_cover(edit sketch: Sketch, scene: Scene) {
   panel = scene.sheet().inset(10.0)
@@ -21,28 +35,34 @@ pub fn draw_cover(edit sketch: Sketch, scene: Scene) {
   draw_dots_of_days(edit sketch, scene, inside.row(1, 2).trim(bottom: 12.0))
 }
 
-// A long title is set smaller until all of it fits. That keeps its words whole, unless one would
-// then be smaller than the dates. Such a word goes over several lines.
 fn draw_book_title(edit sketch: Sketch, area: Area, title: Str) {
-  (least, spread) = (Style.subtitle.size, Style.title.spread)
+  (size, lines) = fitted_title(title, area)
+  for index, line in lines {
+    sketch.write(line.text, :title, area.line(index, title_line_spacing * size), size: size)
+  }
+}
+
+// Returns a title's size, and its lines at that size. A long title is set smaller until all of it
+// fits. That keeps its words whole, unless one would then be smaller than the dates. Such a word
+// goes over several lines.
+fn fitted_title(title: Str, area: Area) -> (F64, List<Line>) {
+  (dates_size, spread) = (Style.subtitle.size, Style.title.spread)
   words = title.words().list()
-  kept_whole = words.filter(word => width_of(word, least * spread) <= area.width)
+  kept_whole = words.filter(word => width_of(word, dates_size * spread) <= area.width)
 
   // A full line is written a little smaller, which would show between the parts of one word.
   width = if kept_whole.size == words.size { area.width } else { area.width / spread }
-  var size = area.height / 2.6
+  var size = area.height / title_area_in_sizes
   loop {
     lines = wrapped(title, size, width)
-    suits_words = kept_whole.all(word => width_of(word, size) <= width) or 0.9 * size < least
-    if suits_words and F64(lines.size) * 1.2 * size <= area.height or size < 3.0 {
-      for index, line in lines {
-        sketch.write(line.text, :title, area.line(index, 1.2 * size), size: size)
-      }
+    if size < title_small_print { return (size, lines) }
 
-      return
-    }
-
-    size *= 0.9
+    smaller = size * title_shrinkage
+    breaks_a_word = kept_whole.any(word => width_of(word, size) > width)
+    shrinks_for_a_word = breaks_a_word and smaller >= dates_size
+    is_too_tall = F64(lines.size) * title_line_spacing * size > area.height
+    if not (shrinks_for_a_word or is_too_tall) { return (size, lines) }
+    size = smaller
   }
 }
 
